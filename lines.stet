@@ -1,0 +1,42 @@
+// Line items, and what the caller's classifier says about them.
+
+// One line of a budget. Income and spending are both positive, and a negative amount is a refund or
+// a reversal.
+pub data LineItem { fund: Text, account: Text, cents: Int }
+
+// A transfer names the other fund: the one that the money goes to, or comes from.
+pub type Kind = revenue | expense | transfer_out(Text) | transfer_in(Text)
+
+// What the chart of accounts says about an account code.
+pub data Class { kind: Kind, function: Text, department: Text }
+
+// A line item together with the class of its account.
+pub data Line { item: LineItem, class: Class }
+
+// Each key is the position of the line's item in the caller's list, from 0. That tells equal items
+// apart.
+pub type Lines = Map<Int, Line>
+
+// The account codes that the classifier didn't know, each once, in order of first use.
+pub data UnknownAccounts { codes: List<Text> }
+
+UnknownAccounts is Shown {
+  fn text(self) -> Text { "not in the chart of accounts: {@codes.join(", ")}" }
+}
+
+// Asks about each account code once, so that a code means the same thing throughout a report.
+pub fn classify_items<E>(items: [LineItem], classify: readonly fn(Str) -> Class? fails E) -> Lines
+    fails UnknownAccounts | E {
+  var classes = Map<Text, Class?>(), lines = Lines(), unknown = Set<Text>()
+  for position, item in items {
+    if not classes.has(item.account) { classes[item.account] = classify(item.account) }
+
+    match classes[item.account] {
+      some(class) => lines[position] = Line { item, class }
+      none => unknown.add(item.account)
+    }
+  }
+
+  if not unknown.is_empty() { fail UnknownAccounts { codes: unknown.keys() } }
+  lines
+}
