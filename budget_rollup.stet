@@ -1,9 +1,11 @@
-// Rolls up a town's line items by fund, function and department.
+// Rolls up a town's line items by fund, function and department, and eliminates matched transfers
+// between funds from the consolidated figures.
 
 pub module
 
 import ./lines
 import ./totals
+import ./transfers
 
 pub type LineItem = lines.LineItem
 pub type Kind = lines.Kind
@@ -14,9 +16,13 @@ pub type UnknownAccounts = lines.UnknownAccounts
 pub type Totals = totals.Totals
 pub type Rollup = totals.Rollup
 pub type FunctionRollup = totals.FunctionRollup
+pub type Transfer = transfers.Transfer
+pub type Pair = transfers.Pair
 
 pub data Report {
   funds: Map<Text, Rollup>,  // Each fund's own figures, with all of its transfers.
+  consolidated: Rollup,      // The whole town's figures, without the eliminated transfers.
+  eliminated: List<Pair>,
 }
 
 // `classify` is asked once about each account code, and returns none if it doesn't know the code.
@@ -24,5 +30,7 @@ pub data Report {
 pub fn roll_up<E>(items: [LineItem], classify: readonly fn(Str) -> Class? fails E) -> Report
     fails UnknownAccounts | E {
   classified = lines.classify_items(items, classify)
-  Report { funds: totals.roll_up_funds(classified) }
+  eliminated = transfers.pair_up(classified)
+  remaining = transfers.eliminate(classified, eliminated)
+  Report { funds: totals.roll_up_funds(classified), consolidated: Rollup.of(remaining), eliminated }
 }
