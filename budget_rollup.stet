@@ -3,6 +3,7 @@
 
 pub module
 
+import ./exceptions
 import ./lines
 import ./totals
 import ./transfers
@@ -18,11 +19,14 @@ pub type Rollup = totals.Rollup
 pub type FunctionRollup = totals.FunctionRollup
 pub type Transfer = transfers.Transfer
 pub type Pair = transfers.Pair
+pub type Exception = exceptions.Exception
+pub type Problem = exceptions.Problem
 
 pub data Report {
   funds: Map<Text, Rollup>,  // Each fund's own figures, with all of its transfers.
   consolidated: Rollup,      // The whole town's figures, without the eliminated transfers.
   eliminated: List<Pair>,
+  exceptions: List<Exception>,  // Every transfer that's still in the consolidated figures.
 }
 
 // `classify` is asked once about each account code, and returns none if it doesn't know the code.
@@ -32,5 +36,10 @@ pub fn roll_up<E>(items: [LineItem], classify: readonly fn(Str) -> Class? fails 
   classified = lines.classify_items(items, classify)
   eliminated = transfers.pair_up(classified)
   remaining = transfers.eliminate(classified, eliminated)
-  Report { funds: totals.roll_up_funds(classified), consolidated: Rollup.of(remaining), eliminated }
+  Report {
+    funds: totals.roll_up_funds(classified),
+    exceptions: exceptions.list_exceptions(remaining),
+    consolidated: Rollup.of(remaining),
+    eliminated,
+  }
 }
