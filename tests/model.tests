@@ -1,0 +1,133 @@
+// Compares whole reports with a slow version that's written from the spec's words.
+import budget_rollup { Class, Kind, LineItem, Report, Rollup, Totals, roll_up }
+
+// There are few values of each thing, so that transfers often match or nearly match.
+type Fund = general | water | grants
+type Flow = revenue | expense | to(Fund) | from(Fund)
+type Unit = north | south
+type Cents = Int where -1 <= it <= 2
+data Row { fund: Fund, flow: Flow, function: Unit, department: Unit, cents: Cents }
+
+// A matched transfer is rare by chance, so it can also be drawn whole.
+type Entry = single(Row) | with_other_side(Row)
+
+fn rows_of(entries: [Entry]) -> List<Row> {
+  var rows = List<Row>(), other_sides = List<Row>()
+  for entry in entries {
+    match entry {
+      :single(row) => rows.push(row)
+      :with_other_side(row) => {
+        rows.push(row)
+        match row.flow {
+          :revenue | :expense => {}
+          :to(fund) => other_sides.push(Row { ..row, fund, flow: :from(row.fund) })
+          :from(fund) => other_sides.push(Row { ..row, fund, flow: :to(row.fund) })
+        }
+      }
+    }
+  }
+
+  rows + other_sides
+}
+
+fn report_on(rows: [Row]) -> Report {
+  var items = List<LineItem>(), chart = Map<Text, Class>()
+  for row in rows {
+    kind: Kind = match row.flow {
+      :revenue => :revenue
+      :expense => :expense
+      :to(fund) => :transfer_out(fund.name)
+      :from(fund) => :transfer_in(fund.name)
+    }
+
+    account = "{row.function}-{row.department}-{row.flow}"
+    chart[account] = Class { kind, function: row.function.name, department: row.department.name }
+    items.push(LineItem { fund: row.fund.name, account, cents: row.cents })
+  }
+
+  roll_up(items, code => chart.get(code))
+}
+
+fn model_pairs(rows: [Row]) -> List<(Int, Int)> {
+  var pairs = List<(Int, Int)>()
+  for i, sent in rows {
+    for j, received in rows {
+      name_each_other = sent.flow == :to(received.fund) and received.flow == :from(sent.fund)
+      are_free = pairs.all(pair => pair.0 != i and pair.1 != j)
+      if name_each_other and sent.cents == received.cents and are_free { pairs.push((i, j)) }
+    }
+  }
+
+  pairs
+}
+
+fn model_totals(rows: [Row]) -> Totals {
+  Totals {
+    revenue: rows.filter(row => row.flow is :revenue).sum(row => Int(row.cents)),
+    expenses: rows.filter(row => row.flow is :expense).sum(row => Int(row.cents)),
+    transfers_in: rows.filter(row => row.flow is :from(_)).sum(row => Int(row.cents)),
+    transfers_out: rows.filter(row => row.flow is :to(_)).sum(row => Int(row.cents)),
+    total: rows.sum(row => Int(row.cents)),
+    net: rows.sum(row => if row.flow is :revenue | :from(_) { row.cents } else { 0 - row.cents }),
+  }
+}
+
+fn expect_rollup(rollup: Rollup, all_rows: [Row], positions: [Int]) {
+  rows = positions.map(at => all_rows[at])
+  expect rollup.lines.keys() == positions
+  expect rollup.totals == model_totals(rows)
+  expect rollup.functions.keys() == Set.of(rows.map(row => "{row.function.name}")).keys()
+  for name, function in rollup.functions {
+    own = rows.filter(row => row.function.name == name)
+    expect function.totals == model_totals(own)
+    expect function.departments.keys() == Set.of(own.map(row => "{row.department.name}")).keys()
+    for department, totals in function.departments {
+      expect totals == model_totals(own.filter(row => row.department.name == department))
+    }
+  }
+}
+
+test "a report agrees with the slow version" (entries: List<Entry>) {
+  rows = rows_of(entries)
+  report = report_on(rows)
+  positions = List.filled_by(rows.size, at => Int(at))
+
+  expect report.funds.keys() == Set.of(rows.map(row => "{row.fund.name}")).keys()
+  for name, fund in report.funds {
+    expect_rollup(fund, rows, positions.filter(at => rows[at].fund.name == name))
+  }
+
+  pairs = model_pairs(rows)
+  expect report.eliminated.map(pair => (pair.out_position, pair.in_position)) == pairs
+
+  left = positions.filter(at => pairs.all(pair => pair.0 != at and pair.1 != at))
+  expect_rollup(report.consolidated, rows, left)
+
+  for from in Fund.all {
+    for to in Fund.all {
+      sent = left.filter(at => rows[at].fund == from and rows[at].flow == :to(to))
+      received = left.filter(at => rows[at].fund == to and rows[at].flow == :from(from))
+      listed = report.exceptions.filter(each => each.from == from.name and each.to == to.name)
+      expect listed.size == if sent.is_empty() and received.is_empty() { 0 } else { 1 }
+      for exception in listed {
+        expect exception.transfers_out.keys() == sent and exception.transfers_in.keys() == received
+      }
+    }
+  }
+}
+
+test "the same items give the same report, in the same order" (entries: List<Entry>) {
+  rows = rows_of(entries)
+  first = report_on(rows)
+  second = report_on(rows)
+  expect first == second
+  expect "{first}" == "{second}"  // `==` ignores the order of a Map's entries.
+}
+
+test "the order of the items doesn't change a fund's totals or the town's" (entries: List<Entry>) {
+  rows = rows_of(entries)
+  forward = report_on(rows)
+  backward = report_on(rows.reversed())
+  expect forward.consolidated.totals == backward.consolidated.totals
+  expect forward.funds.all((name, fund) => fund.totals == backward.funds[name].totals)
+}
