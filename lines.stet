@@ -27,8 +27,26 @@ UnknownAccounts is Shown {
 // Asks about each account code once, so that a code means the same thing throughout a report.
 pub fn classify_items<E>(items: [LineItem], classify: readonly fn(Str) -> Class? fails E) -> Lines
     fails UnknownAccounts | E {
+  claim if succeeds { are_lines_of(result, items) }
+  claim if succeeds {
+    every _, line in result { classify(line.item.account) == line.class }
+  }
+
+  claim if fails UnknownAccounts { codes } {
+    codes.size > 0 and every code in codes {
+      classify(code) is none and items.any(item => item.account == code)
+    }
+  }
+
   var classes = Map<Text, Class?>(), lines = Lines(), unknown = Set<Text>()
   for position, item in items {
+    invariant if unknown.is_empty() { are_lines_of(lines, items[..position]) }
+    invariant every code, class in classes { classify(code) == class }
+    invariant every _, line in lines { classify(line.item.account) == line.class }
+    invariant every code in unknown {
+      classes.has(code) and classes[code] is none and items.any(each => each.account == code)
+    }
+
     if not classes.has(item.account) { classes[item.account] = classify(item.account) }
 
     match classes[item.account] {
@@ -39,4 +57,11 @@ pub fn classify_items<E>(items: [LineItem], classify: readonly fn(Str) -> Class?
 
   if not unknown.is_empty() { fail UnknownAccounts { codes: unknown.keys() } }
   lines
+}
+
+// There's one line for each item, in order, under the item's position.
+pub spec fn are_lines_of(lines: Lines, items: [LineItem]) -> Bool {
+  lines.size == items.size and every position, item in items {
+    lines.key_at(position) == position and lines.value_at(position).item == item
+  }
 }

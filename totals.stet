@@ -14,6 +14,8 @@ pub data Totals {
 }
 
 pub fn Totals.of(lines: Lines) -> Totals {
+  claim result.adds_up(lines.values())
+
   revenue = maps.sum(lines, line => cents_if(line, line.class.kind is :revenue))
   expenses = maps.sum(lines, line => cents_if(line, line.class.kind is :expense))
   transfers_in = maps.sum(lines, line => cents_if(line, line.class.kind is :transfer_in(_)))
@@ -38,31 +40,91 @@ pub data Rollup { totals: Totals, functions: Map<Text, FunctionRollup>, lines: L
 pub data FunctionRollup { totals: Totals, departments: Map<Text, Totals> }
 
 pub fn Rollup.of(take lines: Lines) -> Rollup {
-  functions = summarize_by(lines, line => line.class.function, FunctionRollup.of)
+  claim identical(result.lines, old lines)
+  claim result.adds_up(result.lines.values())
+
+  var functions = Map<Text, FunctionRollup>()
+  for name, group in group_by(lines, line => line.class.function) {
+    functions[name] = FunctionRollup.of(group)
+  }
+
   Rollup { totals: Totals.of(lines), functions, lines }
 }
 
 fn FunctionRollup.of(lines: Lines) -> FunctionRollup {
-  departments = summarize_by(lines, line => line.class.department, Totals.of)
+  claim result.adds_up(lines.values())
+
+  var departments = Map<Text, Totals>()
+  for name, group in group_by(lines, line => line.class.department) {
+    departments[name] = Totals.of(group)
+  }
+
   FunctionRollup { totals: Totals.of(lines), departments }
 }
 
 pub fn roll_up_funds(lines: Lines) -> Map<Text, Rollup> {
-  summarize_by(lines, line => line.item.fund, group => Rollup.of(group))
-}
-
-// Summarizes each group of lines that share a name. The groups are in order of their first lines.
-fn summarize_by<Summary: Owned>(
-  lines: Lines,
-  name_of: fn(Line) -> Text,
-  summarize: fn(Lines) -> Summary,
-) -> Map<Text, Summary> {
-  var groups = Map<Text, Lines>()
-  for position, line in lines {
-    groups.get_or_insert(name_of(line), Lines())[position] = line
+  claim every line in lines.values() { result.has(line.item.fund) }
+  claim every name, fund in result {
+    identical(fund.lines.values(), lines.values().filter(line => line.item.fund == name))
+      and fund.adds_up(fund.lines.values())
   }
 
-  var summaries = Map<Text, Summary>()
-  for name, group in groups { summaries[name] = summarize(group) }
-  summaries
+  var funds = Map<Text, Rollup>()
+  for name, group in group_by(lines, line => line.item.fund) { funds[name] = Rollup.of(group) }
+  funds
+}
+
+// The groups are in order of their first lines.
+fn group_by(lines: Lines, name_of: fn(Line) -> Text) -> Map<Text, Lines> {
+  claim every line in lines.values() { result.has(name_of(line)) }
+  claim every name, group in result {
+    identical(group.values(), lines.values().filter(line => name_of(line) == name))
+  }
+
+  var groups = Map<Text, Lines>()
+  for at in 0..lines.size {
+    invariant every line in lines.values()[..at] { groups.has(name_of(line)) }
+    invariant every name, group in groups {
+      identical(group.values(), lines.values()[..at].filter(line => name_of(line) == name))
+    }
+
+    invariant every _, group in groups {
+      every later in at..lines.size { not group.has(lines.key_at(later)) }
+    }
+
+    line = lines.value_at(at)
+    groups.get_or_insert(name_of(line), Lines())[lines.key_at(at)] = line
+  }
+
+  groups
+}
+
+// What it means for figures to be right, given the lines that they should cover.
+
+pub spec fn Totals.adds_up(self, lines: [Line]) -> Bool {
+  @total == lines.sum(line => line.item.cents)
+    and @revenue == lines.sum(line => if line.class.kind is :revenue { line.item.cents } else { 0 })
+    and @expenses
+      == lines.sum(line => if line.class.kind is :expense { line.item.cents } else { 0 })
+    and @transfers_in
+      == lines.sum(line => if line.class.kind is :transfer_in(_) { line.item.cents } else { 0 })
+    and @transfers_out
+      == lines.sum(line => if line.class.kind is :transfer_out(_) { line.item.cents } else { 0 })
+    and @net == @revenue + @transfers_in - @expenses - @transfers_out
+}
+
+pub spec fn FunctionRollup.adds_up(self, lines: [Line]) -> Bool {
+  @totals.adds_up(lines)
+    and (every line in lines { @departments.has(line.class.department) })
+    and every name, totals in @departments {
+      totals.adds_up(lines.filter(line => line.class.department == name))
+    }
+}
+
+pub spec fn Rollup.adds_up(self, lines: [Line]) -> Bool {
+  @totals.adds_up(lines)
+    and (every line in lines { @functions.has(line.class.function) })
+    and every name, function in @functions {
+      function.adds_up(lines.filter(line => line.class.function == name))
+    }
 }
