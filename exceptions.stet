@@ -16,8 +16,26 @@ pub fn Exception.problem(self) -> Problem {
 // Makes one exception for each sender and receiver, in order of their first lines. With several
 // lines on a side, only a person can tell which of them were meant to go together.
 pub fn list_exceptions(remaining: Lines) -> List<Exception> {
+  claim list_all_transfers(result, remaining)
+
   var routes = Map<(Text, Text), Exception>()
   for position, line in remaining {
+    invariant every route, exception in routes {
+      route == (exception.from, exception.to) and exception.is_drawn_from(remaining)
+    }
+
+    invariant every done, other in remaining {
+      if not _rest.has(done) {
+        match other.class.kind {
+          :revenue | :expense => true
+          :transfer_out(to) => routes.get((other.item.fund, to)) is some(exception)
+            and exception.transfers_out.has(done)
+          :transfer_in(from) => routes.get((from, other.item.fund)) is some(exception)
+            and exception.transfers_in.has(done)
+        }
+      }
+    }
+
     match line.class.kind {
       :revenue | :expense => {}
       :transfer_out(to) => {
@@ -36,4 +54,37 @@ pub fn list_exceptions(remaining: Lines) -> List<Exception> {
 
 fn blank(from: Str, to: Str) -> Exception {
   Exception { from, to, transfers_out: Lines(), transfers_in: Lines() }
+}
+
+// Every transfer among the lines is listed, nothing else is, and the transfers from one fund to
+// another are all in the same exception.
+pub spec fn list_all_transfers(exceptions: [Exception], lines: Lines) -> Bool {
+  (every exception in exceptions { exception.is_drawn_from(lines) })
+    and (every position, line in lines {
+      line.class.kind is :revenue | :expense or any exception in exceptions {
+        exception.transfers_out.has(position) or exception.transfers_in.has(position)
+      }
+    })
+    and every i in 0..exceptions.size {
+      every j in 0..i {
+        exceptions[i].from != exceptions[j].from or exceptions[i].to != exceptions[j].to
+      }
+    }
+}
+
+// The exception isn't empty, and each of its lines is one of these, on the side where it belongs.
+pub spec fn Exception.is_drawn_from(self, lines: Lines) -> Bool {
+  @transfers_out.size + @transfers_in.size > 0
+    and (every position, line in @transfers_out {
+      lines.get(position) == line
+        and line.item.fund == @from
+        and line.class.kind is :transfer_out(to)
+        and to == @to
+    })
+    and every position, line in @transfers_in {
+      lines.get(position) == line
+        and line.item.fund == @to
+        and line.class.kind is :transfer_in(from)
+        and from == @from
+    }
 }
