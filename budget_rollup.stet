@@ -5,6 +5,7 @@ pub module
 
 import ./exceptions
 import ./lines
+import ./report
 import ./totals
 import ./transfers
 
@@ -21,25 +22,24 @@ pub type Transfer = transfers.Transfer
 pub type Pair = transfers.Pair
 pub type Exception = exceptions.Exception
 pub type Problem = exceptions.Problem
-
-pub data Report {
-  funds: Map<Text, Rollup>,  // Each fund's own figures, with all of its transfers.
-  consolidated: Rollup,      // The whole town's figures, without the eliminated transfers.
-  eliminated: List<Pair>,
-  exceptions: List<Exception>,  // Every transfer that's still in the consolidated figures.
-}
+pub type Report = report.Report
 
 // `classify` is asked once about each account code, and returns none if it doesn't know the code.
 // Then there's no report, since its totals would leave money out.
 pub fn roll_up<E>(items: [LineItem], classify: readonly fn(Str) -> Class? fails E) -> Report
     fails UnknownAccounts | E {
-  classified = lines.classify_items(items, classify)
-  eliminated = transfers.pair_up(classified)
-  remaining = transfers.eliminate(classified, eliminated)
-  Report {
-    funds: totals.roll_up_funds(classified),
-    exceptions: exceptions.list_exceptions(remaining),
-    consolidated: Rollup.of(remaining),
-    eliminated,
+  claim if succeeds { lines.are_lines_of(result.lines, items) }
+  claim if succeeds {
+    every _, line in result.lines {
+      if classify(line.item.account) returns class { class == line.class }
+    }
   }
+
+  claim if fails UnknownAccounts { codes } {
+    codes.size > 0 and every code in codes {
+      items.any(item => item.account == code) and if classify(code) returns class { class is none }
+    }
+  }
+
+  Report.of(lines.classify_items(items, classify))
 }

@@ -121,7 +121,11 @@ test "the same items give the same report, in the same order" (entries: List<Ent
   first = report_on(rows)
   second = report_on(rows)
   expect first == second
-  expect "{first}" == "{second}"  // `==` ignores the order of a Map's entries.
+  expect printed(first) == printed(second)  // `==` ignores the order of a Map's entries.
+}
+
+fn printed(report: Report) -> Text {
+  "{report.lines} {report.funds} {report.consolidated} {report.eliminated} {report.exceptions}"
 }
 
 test "the order of the items doesn't change a fund's totals or the town's" (entries: List<Entry>) {

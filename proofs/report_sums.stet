@@ -1,0 +1,143 @@
+// Lemmas that relate the consolidated figures to the funds'.
+part of report
+
+type Figure = total | revenue | expenses | net
+
+spec fn figure_in(totals: Totals, figure: Figure) -> Int {
+  match figure {
+    :total => totals.total
+    :revenue => totals.revenue
+    :expenses => totals.expenses
+    :net => totals.net
+  }
+}
+
+// What one line adds to a figure.
+spec fn share_of(line: Line, figure: Figure) -> Int {
+  cents = line.item.cents
+  match figure {
+    :total => cents
+    :revenue => if line.class.kind is :revenue { cents } else { 0 }
+    :expenses => if line.class.kind is :expense { cents } else { 0 }
+    :net => if line.class.kind is :revenue | :transfer_in(_) { cents } else { -cents }
+  }
+}
+
+// What eliminating some pairs takes from a figure.
+spec fn taken_by(pairs: [Pair], figure: Figure) -> Int {
+  if figure is :total { 2 * pairs.sum(pair => pair.transfer.cents) } else { 0 }
+}
+
+proof fn figure_consolidates(
+  lines: Lines,
+  funds: Map<Text, Rollup>,
+  pairs: [Pair],
+  consolidated: Rollup,
+  figure: Figure,
+) {
+  require every line in lines.values() { funds.has(line.item.fund) }
+  require every name, fund in funds {
+    fund.totals.adds_up(lines.values().filter(line => line.item.fund == name))
+  }
+
+  require share_no_line(pairs), every pair in pairs { pair.is_match_in(lines) }
+  require identical(
+    consolidated.lines.entry_list(),
+    lines.entry_list().filter(entry => not is_paired(pairs, entry.key)),
+  )
+  require consolidated.totals.adds_up(consolidated.lines.values())
+  claim figure_in(consolidated.totals, figure)
+    == funds.values().sum(fund => figure_in(fund.totals, figure)) - taken_by(pairs, figure)
+
+  funds_add_up(lines.values(), funds, figure)
+  pairs_come_off(lines, pairs, figure)
+  figure_is_sum(consolidated.totals, consolidated.lines.values(), figure)
+}
+
+proof fn figure_is_sum(totals: Totals, lines: [Line], figure: Figure) {
+  require totals.adds_up(lines)
+  claim figure_in(totals, figure) == lines.sum(line => share_of(line, figure))
+}
+
+// Each line is in exactly one fund.
+proof fn funds_add_up(lines: [Line], funds: Map<Text, Rollup>, figure: Figure) {
+  require every line in lines { funds.has(line.item.fund) }
+  require every name, fund in funds {
+    fund.totals.adds_up(lines.filter(line => line.item.fund == name))
+  }
+
+  claim funds.values().sum(fund => figure_in(fund.totals, figure))
+    == lines.sum(line => share_of(line, figure))
+
+  prove every entry in funds.entry_list() {
+    figure_in(entry.value.totals, figure)
+      == lines.sum(line => if line.item.fund == entry.key { share_of(line, figure) } else { 0 })
+  } by {
+    figure_is_sum(entry.value.totals, lines.filter(line => line.item.fund == entry.key), figure)
+  }
+
+  prove every line in lines {
+    share_of(line, figure) == funds.entry_list()
+      .sum(entry => if line.item.fund == entry.key { share_of(line, figure) } else { 0 })
+  } by {
+    key_counts_once(funds, line.item.fund, share_of(line, figure))
+  }
+
+  sum_by_rows_or_columns(
+    lines,
+    funds.entry_list(),
+    (line, entry) => if line.item.fund == entry.key { share_of(line, figure) } else { 0 },
+    line => share_of(line, figure),
+    entry => figure_in(entry.value.totals, figure),
+  )
+}
+
+// By induction on the pairs. The last one removes two lines that the others left.
+proof fn pairs_come_off(lines: Lines, pairs: [Pair], figure: Figure) {
+  require share_no_line(pairs), every pair in pairs { pair.is_match_in(lines) }
+  claim unpaired_sum(lines, pairs, figure)
+    == lines.values().sum(line => share_of(line, figure)) - taken_by(pairs, figure)
+
+  if pairs.last() is some(last) {
+    earlier = pairs[..pairs.size - 1]
+    sent = share_of(lines[last.out_position], figure)
+    received = share_of(lines[last.in_position], figure)
+    pairs_come_off(lines, earlier, figure)
+    key_counts_once(lines, last.out_position, sent)
+    key_counts_once(lines, last.in_position, received)
+    prove not is_paired(earlier, last.out_position) and not is_paired(earlier, last.in_position)
+    prove every entry in lines.entry_list() {
+      is_paired(pairs, entry.key)
+        == (is_paired(earlier, entry.key)
+          or entry.key == last.out_position
+          or entry.key == last.in_position)
+    }
+
+    prove unpaired_sum(lines, earlier, figure)
+      == unpaired_sum(lines, pairs, figure)
+        + lines.entry_list().sum(entry => if last.out_position == entry.key { sent } else { 0 })
+        + lines.entry_list().sum(entry => if last.in_position == entry.key { received } else { 0 })
+  }
+}
+
+spec fn unpaired_sum(lines: Lines, pairs: [Pair], figure: Figure) -> Int {
+  lines.entry_list()
+    .sum(entry => if is_paired(pairs, entry.key) { 0 } else { share_of(entry.value, figure) })
+}
+
+proof fn key_counts_once<K: Key + Copy, V: Copy>(map: Map<K, V>, key: K, amount: Int) {
+  require map.has(key)
+  claim map.entry_list().sum(entry => if key == entry.key { amount } else { 0 }) == amount
+
+  if map.position(key) is some(at) {
+    sum_differs_at(map.entry_list(), at, entry => if key == entry.key { amount } else { 0 }, _ => 0)
+  }
+}
+
+proof fn total_is_sum_over_map(lines: Lines, name: Text, totals: Totals) {
+  require totals.adds_up(lines.values().filter(line => line.item.fund == name))
+  claim totals.total
+    == maps.sum(lines, line => if line.item.fund == name { line.item.cents } else { 0 })
+
+  filter_sum(lines.values(), line => line.item.fund == name, line => line.item.cents)
+}

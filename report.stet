@@ -1,0 +1,78 @@
+// The finished report, and the rules that hold for every one.
+part proofs/report_sums
+
+import maps
+
+import ./exceptions { Exception, list_all_transfers, list_exceptions }
+import ./lines { Line, Lines }
+import ./totals { Rollup, Totals, roll_up_funds }
+import ./transfers { Pair, are_matched, eliminate, is_paired, pair_up, share_no_line }
+
+pub type Report {
+  pub readonly lines: Lines,  // Every line item, with its class.
+  pub readonly funds: Map<Text, Rollup>,  // Each fund's own figures, with all of its transfers.
+  pub readonly consolidated: Rollup,  // The whole town's figures, without the eliminated transfers.
+  pub readonly eliminated: List<Pair>,
+  // Every transfer that's still in the consolidated figures.
+  pub readonly exceptions: List<Exception>,
+}
+  // A fund's total is exactly the sum of its line items, and so are its other figures.
+  claim every line in @lines.values() { @funds.has(line.item.fund) }
+  claim every name, fund in @funds {
+    fund.totals.total
+      == maps.sum(@lines, line => if line.item.fund == name { line.item.cents } else { 0 })
+  }
+  claim every name, fund in @funds {
+    identical(fund.lines.values(), @lines.values().filter(line => line.item.fund == name))
+      and fund.adds_up(fund.lines.values())
+  }
+
+  // Only matching sides are eliminated, each once, and all the other lines are consolidated.
+  claim every pair in @eliminated { pair.is_match_in(@lines) }
+  claim share_no_line(@eliminated)
+  claim identical(
+    @consolidated.lines.entry_list(),
+    @lines.entry_list().filter(entry => not is_paired(@eliminated, entry.key)),
+  )
+  claim @consolidated.adds_up(@consolidated.lines.values())
+
+  // The consolidated total is the funds' totals, less each matched transfer once from each side.
+  claim @consolidated.totals.total
+    == @funds.values().sum(fund => fund.totals.total)
+      - 2 * @eliminated.sum(pair => pair.transfer.cents)
+
+  // The town never appears to spend money twice, and no transfer goes missing.
+  claim every _, sent in @consolidated.lines {
+    every _, received in @consolidated.lines { not are_matched(sent, received) }
+  }
+  claim list_all_transfers(@exceptions, @consolidated.lines)
+
+  // Consolidating never makes the town look richer or poorer.
+  claim @consolidated.totals.revenue == @funds.values().sum(fund => fund.totals.revenue)
+  claim @consolidated.totals.expenses == @funds.values().sum(fund => fund.totals.expenses)
+  claim @consolidated.totals.net == @funds.values().sum(fund => fund.totals.net)
+
+Report is Equal
+
+internal fn Report.of(take lines: Lines) -> Report {
+  claim identical(result.lines, old lines)
+
+  funds = roll_up_funds(lines)
+  eliminated = pair_up(lines)
+  remaining = eliminate(lines, eliminated)
+  exceptions = list_exceptions(remaining)
+  consolidated = Rollup.of(remaining)
+
+  prove every name, fund in funds {
+    fund.totals.total
+      == maps.sum(lines, line => if line.item.fund == name { line.item.cents } else { 0 })
+  } by {
+    total_is_sum_over_map(lines, name, fund.totals)
+  }
+
+  proof figure_consolidates(lines, funds, eliminated, consolidated, :total)
+  proof figure_consolidates(lines, funds, eliminated, consolidated, :revenue)
+  proof figure_consolidates(lines, funds, eliminated, consolidated, :expenses)
+  proof figure_consolidates(lines, funds, eliminated, consolidated, :net)
+  Report { lines, funds, consolidated, eliminated, exceptions }
+}
