@@ -128,10 +128,6 @@ spec fn unpaired_sum(lines: Lines, pairs: [Pair], figure: Figure) -> Int {
 proof fn key_counts_once<K: Key + Copy, V: Copy>(map: Map<K, V>, key: K, amount: Int) {
   require map.has(key)
   claim map.entry_list().sum(entry => if key == entry.key { amount } else { 0 }) == amount
-
-  if map.position(key) is some(at) {
-    sum_differs_at(map.entry_list(), at, entry => if key == entry.key { amount } else { 0 }, _ => 0)
-  }
 }
 
 proof fn total_is_sum_over_map(lines: Lines, name: Text, totals: Totals) {
