@@ -47,9 +47,7 @@ pub fn classify_items<E>(items: [LineItem], classify: readonly fn(Str) -> Class?
       classes.has(code) and classes[code] is none and items.any(each => each.account == code)
     }
 
-    if not classes.has(item.account) { classes[item.account] = classify(item.account) }
-
-    match classes[item.account] {
+    match classes.get_or_insert_by(item.account, () => classify(item.account)) {
       some(class) => lines[position] = Line { item, class }
       none => unknown.add(item.account)
     }
