@@ -1,5 +1,5 @@
 // Compares whole reports with a slow version that's written from the spec's words.
-import budget_rollup { Class, Kind, LineItem, Report, Rollup, Totals, roll_up }
+import budget_rollup { Class, Kind, LineItem, Problem, Report, Rollup, Totals, roll_up }
 
 // There are few values of each thing, so that transfers often match or nearly match.
 type Fund = general | water | grants
@@ -61,6 +61,30 @@ fn model_pairs(rows: [Row]) -> List<(Int, Int)> {
   pairs
 }
 
+// An exception, with the positions of its lines.
+data Listing { from: Text, to: Text, sent: List<Int>, received: List<Int>, problem: Problem }
+
+// `left` has the positions of the rows that aren't in a pair.
+fn model_exceptions(rows: [Row], left: [Int]) -> List<Listing> {
+  var listings = List<Listing>()
+  for from in Fund.all {
+    for to in Fund.all {
+      sent = left.filter(at => rows[at].fund == from and rows[at].flow == :to(to))
+      received = left.filter(at => rows[at].fund == to and rows[at].flow == :from(from))
+      problem: Problem = match (sent.size, received.size) {
+        (0, 0) => continue
+        (_, 0) => :no_transfer_in
+        (0, _) => :no_transfer_out
+        else => :amounts_differ
+      }
+
+      listings.push(Listing { from: from.name, to: to.name, sent, received, problem })
+    }
+  }
+
+  listings.sorted_by(listing => (listing.sent + listing.received).sorted())
+}
+
 fn model_totals(rows: [Row]) -> Totals {
   Totals {
     revenue: rows.filter(row => row.flow is :revenue).sum(row => Int(row.cents)),
@@ -87,8 +111,7 @@ fn expect_rollup(rollup: Rollup, all_rows: [Row], positions: [Int]) {
   }
 }
 
-test "a report agrees with the slow version" (entries: List<Entry>) {
-  rows = rows_of(entries)
+fn expect_report(rows: [Row]) {
   report = report_on(rows)
   positions = List.filled_by(rows.size, at => Int(at))
 
@@ -103,14 +126,35 @@ test "a report agrees with the slow version" (entries: List<Entry>) {
   left = positions.filter(at => pairs.all(pair => pair.0 != at and pair.1 != at))
   expect_rollup(report.consolidated, rows, left)
 
-  for from in Fund.all {
-    for to in Fund.all {
-      sent = left.filter(at => rows[at].fund == from and rows[at].flow == :to(to))
-      received = left.filter(at => rows[at].fund == to and rows[at].flow == :from(from))
-      listed = report.exceptions.filter(each => each.from == from.name and each.to == to.name)
-      expect listed.size == if sent.is_empty() and received.is_empty() { 0 } else { 1 }
-      for exception in listed {
-        expect exception.transfers_out.keys() == sent and exception.transfers_in.keys() == received
+  listed = report.exceptions.map(exception => Listing {
+    from: exception.from,
+    to: exception.to,
+    sent: exception.transfers_out.keys(),
+    received: exception.transfers_in.keys(),
+    problem: exception.problem(),
+  })
+
+  expect listed == model_exceptions(rows, left)
+}
+
+test "a report agrees with the slow version" (entries: List<Entry>) {
+  expect_report(rows_of(entries))
+}
+
+// A generated budget seldom has several transfers on one route, where the ties are.
+test "so does every list of four transfers between two funds" {
+  var choices = List<Row>()
+  for (fund, other) in [(Fund.general, Fund.water), (Fund.water, Fund.general)] {
+    for flow in [Flow.to(other), Flow.from(other)] {
+      choices.push(Row { fund, flow, function: :north, department: :north, cents: 1 })
+      choices.push(Row { fund, flow, function: :south, department: :north, cents: 2 })
+    }
+  }
+
+  for first in choices {
+    for second in choices {
+      for third in choices {
+        for fourth in choices { expect_report([first, second, third, fourth]) }
       }
     }
   }
