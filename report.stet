@@ -1,11 +1,12 @@
 // The finished report, and the rules that hold for every one.
-part proofs/report_sums
+part proofs/report_headings, proofs/report_sums
 
 import maps
 
 import ./exceptions { Exception, list_all_transfers, list_exceptions }
 import ./lines { Line, Lines }
-import ./totals { Rollup, Totals, roll_up_funds }
+import ./order { distinct }
+import ./totals { FunctionRollup, Rollup, Totals, roll_up_funds }
 import ./transfers { Pair, are_matched, eliminate, is_paired, pair_up, share_no_line }
 
 pub type Report {
@@ -26,6 +27,21 @@ pub type Report {
     identical(fund.lines.values(), @lines.values().filter(line => line.item.fund == name))
       and fund.adds_up(fund.lines.values())
   }
+
+  // A fund keeps each of its lines under the same position as the report does.
+  claim every name, fund in @funds {
+    identical(
+      fund.lines.entry_list(),
+      @lines.entry_list().filter(entry => entry.value.item.fund == name),
+    )
+  }
+
+  // Funds, functions and departments are in order of their first lines, and each has a line.
+  claim @funds.keys() == distinct(@lines.values().map(line => line.item.fund))
+  claim every _, fund in @funds { fund.has_headings_of(fund.lines.values()) }
+  claim @consolidated.has_headings_of(@consolidated.lines.values())
+  claim every _, fund in @funds { fund.lines.size > 0 and fund.has_no_empty_heading() }
+  claim @consolidated.has_no_empty_heading()
 
   // Only matching sides are eliminated, each once, and all the other lines are consolidated.
   claim every pair in @eliminated { pair.is_match_in(@lines) }
@@ -70,6 +86,8 @@ internal fn Report.of(take lines: Lines) -> Report {
     total_is_sum_over_map(lines, name, fund.totals)
   }
 
+  prove every _, fund in funds { fund.has_no_empty_heading() } by { headings_have_lines(fund) }
+  proof headings_have_lines(consolidated)
   proof figure_consolidates(lines, funds, eliminated, consolidated, :total)
   proof figure_consolidates(lines, funds, eliminated, consolidated, :revenue)
   proof figure_consolidates(lines, funds, eliminated, consolidated, :expenses)

@@ -2,6 +2,7 @@
 import maps
 
 import ./lines { Line, Lines }
+import ./order { distinct }
 
 // Sums in cents. They're wider than a line item's amount, so no budget can overflow them.
 pub data Totals {
@@ -42,9 +43,17 @@ pub data FunctionRollup { totals: Totals, departments: Map<Text, Totals> }
 pub fn Rollup.of(take lines: Lines) -> Rollup {
   claim identical(result.lines, old lines)
   claim result.adds_up(result.lines.values())
+  claim result.has_headings_of(result.lines.values())
 
+  groups = group_by(lines, line => line.class.function)
   var functions = Map<Text, FunctionRollup>()
-  for name, group in group_by(lines, line => line.class.function) {
+  for name, group in groups {
+    invariant functions.keys() == groups.keys()[..groups.size - _rest.size()]
+    invariant every done, function in functions {
+      function.adds_up(lines.values().filter(line => line.class.function == done))
+        and function.has_headings_of(lines.values().filter(line => line.class.function == done))
+    }
+
     functions[name] = FunctionRollup.of(group)
   }
 
@@ -53,9 +62,16 @@ pub fn Rollup.of(take lines: Lines) -> Rollup {
 
 fn FunctionRollup.of(lines: Lines) -> FunctionRollup {
   claim result.adds_up(lines.values())
+  claim result.has_headings_of(lines.values())
 
+  groups = group_by(lines, line => line.class.department)
   var departments = Map<Text, Totals>()
-  for name, group in group_by(lines, line => line.class.department) {
+  for name, group in groups {
+    invariant departments.keys() == groups.keys()[..groups.size - _rest.size()]
+    invariant every done, totals in departments {
+      totals.adds_up(lines.values().filter(line => line.class.department == done))
+    }
+
     departments[name] = Totals.of(group)
   }
 
@@ -69,8 +85,22 @@ pub fn roll_up_funds(lines: Lines) -> Map<Text, Rollup> {
       and fund.adds_up(fund.lines.values())
   }
 
+  claim result.keys() == distinct(lines.values().map(line => line.item.fund))
+  claim every name, fund in result {
+    identical(
+      fund.lines.entry_list(),
+      lines.entry_list().filter(entry => entry.value.item.fund == name),
+    ) and fund.has_headings_of(fund.lines.values())
+  }
+
+  groups = group_by(lines, line => line.item.fund)
   var funds = Map<Text, Rollup>()
-  for name, group in group_by(lines, line => line.item.fund) { funds[name] = Rollup.of(group) }
+  for name, group in groups {
+    invariant funds.keys() == groups.keys()[..groups.size - _rest.size()]
+
+    funds[name] = Rollup.of(group)
+  }
+
   funds
 }
 
@@ -81,11 +111,24 @@ fn group_by(lines: Lines, name_of: fn(Line) -> Text) -> Map<Text, Lines> {
     identical(group.values(), lines.values().filter(line => name_of(line) == name))
   }
 
+  claim result.keys() == distinct(lines.values().map(name_of))
+  claim every name, group in result {
+    identical(group.entry_list(), lines.entry_list().filter(entry => name_of(entry.value) == name))
+  }
+
   var groups = Map<Text, Lines>()
   for at in 0..lines.size {
     invariant every line in lines.values()[..at] { groups.has(name_of(line)) }
     invariant every name, group in groups {
       identical(group.values(), lines.values()[..at].filter(line => name_of(line) == name))
+    }
+
+    invariant groups.keys() == distinct(lines.values()[..at].map(name_of))
+    invariant every name, group in groups {
+      identical(
+        group.entry_list(),
+        lines.entry_list()[..at].filter(entry => name_of(entry.value) == name),
+      )
     }
 
     invariant every _, group in groups {
@@ -127,4 +170,28 @@ pub spec fn Rollup.adds_up(self, lines: [Line]) -> Bool {
     and every name, function in @functions {
       function.adds_up(lines.filter(line => line.class.function == name))
     }
+}
+
+// The functions and departments are just those that the lines name, in order of their first lines.
+
+pub spec fn FunctionRollup.has_headings_of(self, lines: [Line]) -> Bool {
+  @departments.keys() == distinct(lines.map(line => line.class.department))
+}
+
+pub spec fn Rollup.has_headings_of(self, lines: [Line]) -> Bool {
+  @functions.keys() == distinct(lines.map(line => line.class.function))
+    and every name, function in @functions {
+      function.has_headings_of(lines.filter(line => line.class.function == name))
+    }
+}
+
+// Each function has a department, and each of its departments has a line.
+pub spec fn Rollup.has_no_empty_heading(self) -> Bool {
+  every name, function in @functions {
+    function.departments.size > 0 and every department, _ in function.departments {
+      any line in @lines.values() {
+        line.class.function == name and line.class.department == department
+      }
+    }
+  }
 }
