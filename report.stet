@@ -43,6 +43,10 @@ pub type Report {
   claim every _, fund in @funds { fund.lines.size > 0 and fund.has_no_empty_heading() }
   claim @consolidated.has_no_empty_heading()
 
+  // In every figure, departments add up to their function, and functions to their fund or the town.
+  claim every _, fund in @funds { fund.is_sum_of_its_parts() }
+  claim @consolidated.is_sum_of_its_parts()
+
   // Only matching sides are eliminated, each once, and all the other lines are consolidated.
   claim every pair in @eliminated { pair.is_match_in(@lines) }
   claim share_no_line(@eliminated)
@@ -88,6 +92,8 @@ internal fn Report.of(take lines: Lines) -> Report {
 
   prove every _, fund in funds { fund.has_no_empty_heading() } by { headings_have_lines(fund) }
   proof headings_have_lines(consolidated)
+  prove every _, fund in funds { fund.is_sum_of_its_parts() } by { parts_add_up(fund) }
+  proof parts_add_up(consolidated)
   proof figure_consolidates(lines, funds, eliminated, consolidated, :total)
   proof figure_consolidates(lines, funds, eliminated, consolidated, :revenue)
   proof figure_consolidates(lines, funds, eliminated, consolidated, :expenses)

@@ -172,6 +172,20 @@ pub spec fn Rollup.adds_up(self, lines: [Line]) -> Bool {
     }
 }
 
+pub spec fn Rollup.is_sum_of_its_parts(self) -> Bool {
+  @totals.is_sum_of(@functions.values().map(function => function.totals))
+    and every _, function in @functions { function.totals.is_sum_of(function.departments.values()) }
+}
+
+pub spec fn Totals.is_sum_of(self, parts: [Totals]) -> Bool {
+  @revenue == parts.sum(part => part.revenue)
+    and @expenses == parts.sum(part => part.expenses)
+    and @transfers_in == parts.sum(part => part.transfers_in)
+    and @transfers_out == parts.sum(part => part.transfers_out)
+    and @total == parts.sum(part => part.total)
+    and @net == parts.sum(part => part.net)
+}
+
 // The functions and departments are just those that the lines name, in order of their first lines.
 
 pub spec fn FunctionRollup.has_headings_of(self, lines: [Line]) -> Bool {

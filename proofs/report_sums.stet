@@ -1,13 +1,15 @@
-// Lemmas that relate the consolidated figures to the funds'.
+// Lemmas that relate the consolidated figures to the funds', and each figure to its parts.
 part of report
 
-type Figure = total | revenue | expenses | net
+type Figure = total | revenue | expenses | transfers_in | transfers_out | net
 
 spec fn figure_in(totals: Totals, figure: Figure) -> Int {
   match figure {
     :total => totals.total
     :revenue => totals.revenue
     :expenses => totals.expenses
+    :transfers_in => totals.transfers_in
+    :transfers_out => totals.transfers_out
     :net => totals.net
   }
 }
@@ -19,13 +21,19 @@ spec fn share_of(line: Line, figure: Figure) -> Int {
     :total => cents
     :revenue => if line.class.kind is :revenue { cents } else { 0 }
     :expenses => if line.class.kind is :expense { cents } else { 0 }
+    :transfers_in => if line.class.kind is :transfer_in(_) { cents } else { 0 }
+    :transfers_out => if line.class.kind is :transfer_out(_) { cents } else { 0 }
     :net => if line.class.kind is :revenue | :transfer_in(_) { cents } else { -cents }
   }
 }
 
 // What eliminating some pairs takes from a figure.
 spec fn taken_by(pairs: [Pair], figure: Figure) -> Int {
-  if figure is :total { 2 * pairs.sum(pair => pair.transfer.cents) } else { 0 }
+  match figure {
+    :total => 2 * pairs.sum(pair => pair.transfer.cents)
+    :transfers_in | :transfers_out => pairs.sum(pair => pair.transfer.cents)
+    :revenue | :expenses | :net => 0
+  }
 }
 
 proof fn figure_consolidates(
@@ -49,7 +57,7 @@ proof fn figure_consolidates(
   claim figure_in(consolidated.totals, figure)
     == funds.values().sum(fund => figure_in(fund.totals, figure)) - taken_by(pairs, figure)
 
-  funds_add_up(lines.values(), funds, figure)
+  groups_add_up(lines.values(), line => line.item.fund, funds, fund => fund.totals, figure)
   pairs_come_off(lines, pairs, figure)
   figure_is_sum(consolidated.totals, consolidated.lines.values(), figure)
 }
@@ -59,36 +67,109 @@ proof fn figure_is_sum(totals: Totals, lines: [Line], figure: Figure) {
   claim figure_in(totals, figure) == lines.sum(line => share_of(line, figure))
 }
 
-// Each line is in exactly one fund.
-proof fn funds_add_up(lines: [Line], funds: Map<Text, Rollup>, figure: Figure) {
-  require every line in lines { funds.has(line.item.fund) }
-  require every name, fund in funds {
-    fund.totals.adds_up(lines.filter(line => line.item.fund == name))
+proof fn parts_add_up(rollup: Rollup) {
+  require rollup.adds_up(rollup.lines.values())
+  claim rollup.is_sum_of_its_parts()
+
+  lines = rollup.lines.values()
+  totals_add_up(
+    rollup.totals,
+    lines,
+    line => line.class.function,
+    rollup.functions,
+    function => function.totals,
+  )
+  prove every name, function in rollup.functions {
+    function.totals.is_sum_of(function.departments.values())
+  } by {
+    own = lines.filter(line => line.class.function == name)
+    totals_add_up(
+      function.totals,
+      own,
+      line => line.class.department,
+      function.departments,
+      totals => totals,
+    )
+  }
+}
+
+proof fn totals_add_up<Group: Copy>(
+  whole: Totals,
+  lines: [Line],
+  name_of: fn(Line) -> Text,
+  groups: Map<Text, Group>,
+  totals_of: fn(Group) -> Totals,
+) {
+  require whole.adds_up(lines)
+  require every line in lines { groups.has(name_of(line)) }
+  require every name, group in groups {
+    totals_of(group).adds_up(lines.filter(line => name_of(line) == name))
   }
 
-  claim funds.values().sum(fund => figure_in(fund.totals, figure))
+  claim whole.is_sum_of(groups.values().map(totals_of))
+
+  parts = groups.values().map(totals_of)
+  prove every figure: Figure {
+    figure_in(whole, figure) == parts.sum(part => figure_in(part, figure))
+  } by {
+    groups_add_up(lines, name_of, groups, totals_of, figure)
+    figure_is_sum(whole, lines, figure)
+  }
+
+  every_figure_adds_up(whole, parts)
+}
+
+proof fn every_figure_adds_up(whole: Totals, parts: [Totals]) {
+  require every figure: Figure {
+    figure_in(whole, figure) == parts.sum(part => figure_in(part, figure))
+  }
+
+  claim whole.is_sum_of(parts)
+
+  prove figure_in(whole, :total) == parts.sum(part => figure_in(part, :total))
+  prove figure_in(whole, :revenue) == parts.sum(part => figure_in(part, :revenue))
+  prove figure_in(whole, :expenses) == parts.sum(part => figure_in(part, :expenses))
+  prove figure_in(whole, :transfers_in) == parts.sum(part => figure_in(part, :transfers_in))
+  prove figure_in(whole, :transfers_out) == parts.sum(part => figure_in(part, :transfers_out))
+  prove figure_in(whole, :net) == parts.sum(part => figure_in(part, :net))
+}
+
+// Each line is in exactly one group, which is a fund, a function or a department.
+proof fn groups_add_up<Group: Copy>(
+  lines: [Line],
+  name_of: fn(Line) -> Text,
+  groups: Map<Text, Group>,
+  totals_of: fn(Group) -> Totals,
+  figure: Figure,
+) {
+  require every line in lines { groups.has(name_of(line)) }
+  require every name, group in groups {
+    totals_of(group).adds_up(lines.filter(line => name_of(line) == name))
+  }
+
+  claim groups.values().sum(group => figure_in(totals_of(group), figure))
     == lines.sum(line => share_of(line, figure))
 
-  prove every entry in funds.entry_list() {
-    figure_in(entry.value.totals, figure)
-      == lines.sum(line => if line.item.fund == entry.key { share_of(line, figure) } else { 0 })
+  prove every entry in groups.entry_list() {
+    figure_in(totals_of(entry.value), figure)
+      == lines.sum(line => if name_of(line) == entry.key { share_of(line, figure) } else { 0 })
   } by {
-    figure_is_sum(entry.value.totals, lines.filter(line => line.item.fund == entry.key), figure)
+    figure_is_sum(totals_of(entry.value), lines.filter(line => name_of(line) == entry.key), figure)
   }
 
   prove every line in lines {
-    share_of(line, figure) == funds.entry_list()
-      .sum(entry => if line.item.fund == entry.key { share_of(line, figure) } else { 0 })
+    share_of(line, figure) == groups.entry_list()
+      .sum(entry => if name_of(line) == entry.key { share_of(line, figure) } else { 0 })
   } by {
-    key_counts_once(funds, line.item.fund, share_of(line, figure))
+    key_counts_once(groups, name_of(line), share_of(line, figure))
   }
 
   sum_by_rows_or_columns(
     lines,
-    funds.entry_list(),
-    (line, entry) => if line.item.fund == entry.key { share_of(line, figure) } else { 0 },
+    groups.entry_list(),
+    (line, entry) => if name_of(line) == entry.key { share_of(line, figure) } else { 0 },
     line => share_of(line, figure),
-    entry => figure_in(entry.value.totals, figure),
+    entry => figure_in(totals_of(entry.value), figure),
   )
 }
 
