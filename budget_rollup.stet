@@ -28,7 +28,10 @@ pub type Report = report.Report
 // Then there's no report, since its totals would leave money out.
 pub fn roll_up<E>(items: [LineItem], classify: readonly fn(Str) -> Class? fails E) -> Report
     fails UnknownAccounts | E {
-  claim if succeeds { lines.are_lines_of(result.lines, items) }
+  claim if succeeds {
+    lines.are_lines_of(result.lines, items) and lines.are_numbered(result.lines)
+  }
+
   claim if succeeds {
     every _, line in result.lines {
       if classify(line.item.account) returns class { class == line.class }

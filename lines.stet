@@ -63,3 +63,8 @@ pub spec fn are_lines_of(lines: Lines, items: [LineItem]) -> Bool {
     lines.key_at(position) == position and lines.value_at(position).item == item
   }
 }
+
+// The positions count up from 0, as they do in what `classify_items` returns.
+pub spec fn are_numbered(lines: Lines) -> Bool {
+  every at, entry in lines.entry_list() { entry.key == at }
+}

@@ -4,10 +4,12 @@ part proofs/report_headings, proofs/report_sums
 import maps
 
 import ./exceptions { Exception, list_all_transfers, list_exceptions }
-import ./lines { Line, Lines }
+import ./lines { Line, Lines, are_numbered }
 import ./order { distinct }
 import ./totals { FunctionRollup, Rollup, Totals, roll_up_funds }
-import ./transfers { Pair, are_matched, eliminate, is_paired, pair_up, share_no_line }
+import ./transfers {
+  Pair, are_earliest_first, are_matched, eliminate, is_paired, pair_up, share_no_line,
+}
 
 pub type Report {
   pub readonly lines: Lines,  // Every line item, with its class.
@@ -55,6 +57,9 @@ pub type Report {
     @lines.entry_list().filter(entry => not is_paired(@eliminated, entry.key)),
   )
   claim @consolidated.adds_up(@consolidated.lines.values())
+
+  // Among equal transfers, the earliest are paired. `roll_up` claims that its lines are numbered.
+  claim if are_numbered(@lines) { are_earliest_first(@eliminated, @lines) }
 
   // The consolidated total is the funds' totals, less each matched transfer once from each side.
   claim @consolidated.totals.total

@@ -1,5 +1,5 @@
 // Pairs each transfer out with a transfer in that matches it.
-import ./lines { Line, Lines }
+import ./lines { Line, Lines, are_numbered }
 
 // A movement of money, as either of its sides describes it. Two sides match if they describe the
 // same one.
@@ -30,6 +30,8 @@ pub fn pair_up(lines: Lines) -> List<Pair> {
     }
   }
 
+  claim if are_numbered(lines) { are_earliest_first(result, lines) }
+
   var free = transfers_in(lines), pairs = List<Pair>()
   for out_position, line in lines {
     invariant every pair in pairs { pair.is_match_in(lines) and not _rest.has(pair.out_position) }
@@ -51,9 +53,16 @@ pub fn pair_up(lines: Lines) -> List<Pair> {
       }
     }
 
+    invariant if are_numbered(lines) { are_in_order(free) }
+    invariant if are_numbered(lines) { are_earliest_first(pairs, lines) }
+
     transfer = sent_by(line) else continue
     edit queue = free.get(transfer) else continue
     in_position = queue.pop_front() else continue
+    prove if are_numbered(lines) {
+      Pair { transfer, out_position, in_position }.is_next_after(pairs, lines)
+    }
+
     pairs.push(Pair { transfer, out_position, in_position })
   }
 
@@ -67,6 +76,8 @@ fn transfers_in(lines: Lines) -> Map<Transfer, Deque<Int>> {
     if received_by(line) is some(key) { result.has(key) and result[key].items().has(position) }
   }
 
+  claim if are_numbered(lines) { are_in_order(result) }
+
   var queues = Map<Transfer, Deque<Int>>()
   for position, line in lines {
     invariant are_queued(queues, lines)
@@ -77,6 +88,13 @@ fn transfers_in(lines: Lines) -> Map<Transfer, Deque<Int>> {
     invariant every done, other in lines {
       if not _rest.has(done) and received_by(other) is some(key) {
         queues.has(key) and queues[key].items().has(done)
+      }
+    }
+
+    invariant if are_numbered(lines) { are_in_order(queues) }
+    invariant if are_numbered(lines) {
+      every _, queue in queues {
+        every queued in queue.items() { queued < lines.size - _rest.size() }
       }
     }
 
@@ -139,6 +157,26 @@ pub spec fn share_no_line(pairs: [Pair]) -> Bool {
   }
 }
 
+// This settles which of several equal transfers are paired, and the order of the pairs.
+pub spec fn are_earliest_first(pairs: [Pair], lines: Lines) -> Bool {
+  every at, pair in pairs { pair.is_next_after(pairs[..at], lines) }
+}
+
+// Of the matches that the earlier pairs leave, none has an earlier transfer out than this pair, or
+// the same transfer out and an earlier transfer in.
+pub spec fn Pair.is_next_after(self, earlier: [Pair], lines: Lines) -> Bool {
+  every out_position, sent in lines {
+    every in_position, received in lines {
+      if are_matched(sent, received)
+          and not is_paired(earlier, out_position)
+          and not is_paired(earlier, in_position) {
+        @out_position < out_position
+          or (@out_position == out_position and @in_position <= in_position)
+      }
+    }
+  }
+}
+
 // Each queue has only transfers in that belong under its key, and has none of them twice.
 spec fn are_queued(queues: Map<Transfer, Deque<Int>>, lines: Lines) -> Bool {
   every transfer, queue in queues {
@@ -146,6 +184,14 @@ spec fn are_queued(queues: Map<Transfer, Deque<Int>>, lines: Lines) -> Bool {
       lines.has(position)
         and received_by(lines[position]) == transfer
         and every j in 0..i { queue.items()[j] != position }
+    }
+  }
+}
+
+spec fn are_in_order(queues: Map<Transfer, Deque<Int>>) -> Bool {
+  every _, queue in queues {
+    every i, position in queue.items() {
+      every j in 0..i { queue.items()[j] < position }
     }
   }
 }
