@@ -1,5 +1,6 @@
 // Lists the transfers that weren't eliminated, with both of their sides together.
-import ./lines { Lines }
+import ./lines { Line, Lines }
+import ./order { distinct }
 
 // The transfers from one fund to another that found no match. It has at least one line.
 pub data Exception { from: Text, to: Text, transfers_out: Lines, transfers_in: Lines }
@@ -17,9 +18,12 @@ pub fn Exception.problem(self) -> Problem {
 // lines on a side, only a person can tell which of them were meant to go together.
 pub fn list_exceptions(remaining: Lines) -> List<Exception> {
   claim list_all_transfers(result, remaining)
+  claim follow_the_lines(result, remaining)
 
   var routes = Map<(Text, Text), Exception>()
+  spec var count = 0
   for position, line in remaining {
+    invariant count == remaining.size - _rest.size()
     invariant every route, exception in routes {
       route == (exception.from, exception.to) and exception.is_drawn_from(remaining)
     }
@@ -36,14 +40,41 @@ pub fn list_exceptions(remaining: Lines) -> List<Exception> {
       }
     }
 
+    invariant routes.keys() == routes_in(remaining.values()[..count])
+    invariant every _, exception in routes {
+      exception.has_its_sides_from(remaining.entry_list()[..count])
+    }
+
+    invariant every entry in remaining.entry_list()[..count] {
+      match entry.value.class.kind {
+        :revenue | :expense => true
+        :transfer_out(to) => routes.has((entry.value.item.fund, to))
+        :transfer_in(from) => routes.has((from, entry.value.item.fund))
+      }
+    }
+
+    invariant every _, exception in routes {
+      every later, _ in _rest {
+        not exception.transfers_out.has(later) and not exception.transfers_in.has(later)
+      }
+    }
+
+    spec seen = remaining.entry_list()[..count]
+    spec count += 1
+    prove identical(
+      remaining.entry_list()[..count],
+      seen + [MapEntry { key: position, value: line }],
+    )
     match line.class.kind {
       :revenue | :expense => {}
       :transfer_out(to) => {
         from = line.item.fund
+        prove routes.has((from, to)) or blank(from, to).has_its_sides_from(seen)
         routes.get_or_insert((from, to), blank(from, to)).transfers_out[position] = line
       }
       :transfer_in(from) => {
         to = line.item.fund
+        prove routes.has((from, to)) or blank(from, to).has_its_sides_from(seen)
         routes.get_or_insert((from, to), blank(from, to)).transfers_in[position] = line
       }
     }
@@ -87,4 +118,32 @@ pub spec fn Exception.is_drawn_from(self, lines: Lines) -> Bool {
         and line.class.kind is :transfer_in(from)
         and from == @from
     }
+}
+
+// The exceptions are in order of their first lines, and each side's lines are in order too.
+pub spec fn follow_the_lines(exceptions: [Exception], lines: Lines) -> Bool {
+  exceptions.map(exception => (exception.from, exception.to)) == routes_in(lines.values())
+    and every exception in exceptions { exception.has_its_sides_from(lines.entry_list()) }
+}
+
+// Each sender and receiver that the lines' transfers have, in order of their first lines.
+pub spec fn routes_in(lines: [Line]) -> [(Text, Text)] {
+  distinct(lines.flat_map(line => match line.class.kind {
+    :revenue | :expense => []
+    :transfer_out(to) => [(line.item.fund, to)]
+    :transfer_in(from) => [(from, line.item.fund)]
+  }))
+}
+
+pub spec fn Exception.has_its_sides_from(self, entries: [MapEntry<Int, Line>]) -> Bool {
+  identical(@transfers_out.entry_list(), entries.filter(entry => @is_sent_by(entry.value)))
+    and identical(@transfers_in.entry_list(), entries.filter(entry => @is_received_by(entry.value)))
+}
+
+pub spec fn Exception.is_sent_by(self, line: Line) -> Bool {
+  line.item.fund == @from and line.class.kind is :transfer_out(to) and to == @to
+}
+
+pub spec fn Exception.is_received_by(self, line: Line) -> Bool {
+  line.item.fund == @to and line.class.kind is :transfer_in(from) and from == @from
 }

@@ -3,7 +3,7 @@ part proofs/report_headings, proofs/report_sums
 
 import maps
 
-import ./exceptions { Exception, list_all_transfers, list_exceptions }
+import ./exceptions { Exception, follow_the_lines, list_all_transfers, list_exceptions }
 import ./lines { Line, Lines, are_numbered }
 import ./order { distinct }
 import ./totals { FunctionRollup, Rollup, Totals, roll_up_funds }
@@ -71,6 +71,9 @@ pub type Report {
     every _, received in @consolidated.lines { not are_matched(sent, received) }
   }
   claim list_all_transfers(@exceptions, @consolidated.lines)
+
+  // Exceptions are in order of their first lines.
+  claim follow_the_lines(@exceptions, @consolidated.lines)
 
   // Consolidating never makes the town look richer or poorer.
   claim @consolidated.totals.revenue == @funds.values().sum(fund => fund.totals.revenue)
