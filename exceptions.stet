@@ -140,6 +140,19 @@ pub spec fn Exception.has_its_sides_from(self, entries: [MapEntry<Int, Line>]) -
     and identical(@transfers_in.entry_list(), entries.filter(entry => @is_received_by(entry.value)))
 }
 
+// Whoever acts on this problem won't look for a side that's there, or for a difference that isn't.
+pub spec fn Exception.has_problem(self, problem: Problem, lines: Lines) -> Bool {
+  is_sent = any _, line in lines { @is_sent_by(line) }
+  is_received = any _, line in lines { @is_received_by(line) }
+  match problem {
+    :no_transfer_in => is_sent and not is_received
+    :no_transfer_out => is_received and not is_sent
+    :amounts_differ => is_sent and is_received and every _, sent in @transfers_out {
+      every _, received in @transfers_in { sent.item.cents != received.item.cents }
+    }
+  }
+}
+
 pub spec fn Exception.is_sent_by(self, line: Line) -> Bool {
   line.item.fund == @from and line.class.kind is :transfer_out(to) and to == @to
 }

@@ -1,5 +1,5 @@
 // The finished report, and the rules that hold for every one.
-part proofs/report_headings, proofs/report_sums
+part proofs/report_exceptions, proofs/report_headings, proofs/report_sums
 
 import maps
 
@@ -72,8 +72,11 @@ pub type Report {
   }
   claim list_all_transfers(@exceptions, @consolidated.lines)
 
-  // Exceptions are in order of their first lines.
+  // Exceptions are in order of their first lines, and each one's problem is true of what's left.
   claim follow_the_lines(@exceptions, @consolidated.lines)
+  claim every exception in @exceptions {
+    exception.has_problem(exception.problem(), @consolidated.lines)
+  }
 
   // Consolidating never makes the town look richer or poorer.
   claim @consolidated.totals.revenue == @funds.values().sum(fund => fund.totals.revenue)
@@ -102,6 +105,12 @@ internal fn Report.of(take lines: Lines) -> Report {
   proof headings_have_lines(consolidated)
   prove every _, fund in funds { fund.is_sum_of_its_parts() } by { parts_add_up(fund) }
   proof parts_add_up(consolidated)
+  prove every exception in exceptions {
+    exception.has_problem(exception.problem(), consolidated.lines)
+  } by {
+    problem_is_true(exception, consolidated.lines)
+  }
+
   proof figure_consolidates(lines, funds, eliminated, consolidated, :total)
   proof figure_consolidates(lines, funds, eliminated, consolidated, :revenue)
   proof figure_consolidates(lines, funds, eliminated, consolidated, :expenses)
