@@ -1,0 +1,41 @@
+// Laws about `roll_up`. This file is only here for its proofs, and callers can't import it.
+part proofs/same_report
+
+import ./budget_rollup { roll_up }
+import ./exceptions { Exception }
+import ./lines { Class, Line, LineItem, Lines, are_numbered }
+import ./report { Report }
+import ./totals { FunctionRollup, Rollup, Totals }
+import ./transfers { Pair, are_earliest_first, are_matched, is_paired, share_no_line }
+
+// The claims on Report leave nothing open. Two reports of the same lines agree in every field, and
+// in the order of every Map, however they were made.
+pub proof fn lines_determine_the_report(a: Report, b: Report) {
+  require identical(a.lines.entry_list(), b.lines.entry_list()), are_numbered(a.lines)
+  claim identical(a, b)
+
+  maps_go_by_entries()
+  prove identical(a.lines, b.lines)
+  same_funds(a, b)
+  same_pairs(a, b)
+  same_rollup(a.consolidated, b.consolidated)
+  same_exceptions(a, b)
+}
+
+// A chart stands for any classifier that always gives a code the same answer.
+pub type Chart = Map<Text, Class>
+
+// The same items give the same report, even if the chart has changed for codes that they don't use.
+pub fn roll_up_twice(items: [LineItem], chart: Chart, later_chart: Chart) -> (Report, Report) {
+  proved require every item in items { chart.get(item.account) == later_chart.get(item.account) }
+  claim if succeeds { identical(result.0, result.1) }
+
+  first = roll_up(items, code => chart.get(code))
+  second = roll_up(items, code => later_chart.get(code))
+  prove every at in 0..items.size {
+    identical(first.lines.entry_list()[at], second.lines.entry_list()[at])
+  }
+
+  proof lines_determine_the_report(first, second)
+  (first, second)
+}
