@@ -1,4 +1,5 @@
 // Line items, and what the caller's classifier says about them.
+import ./order { distinct, one_more_name }
 
 // One line of a budget. Income and spending are both positive, and a negative amount is a refund or
 // a reversal.
@@ -38,6 +39,11 @@ pub fn classify_items<E>(items: [LineItem], classify: readonly fn(Str) -> Class?
     }
   }
 
+  claim if fails UnknownAccounts { codes } {
+    codes == distinct(items.map(item => item.account).filter(code => classify(code) is none))
+  }
+
+  spec var misses: [Text] = []
   var classes = Map<Text, Class?>(), lines = Lines(), unknown = Set<Text>()
   for position, item in items {
     invariant if unknown.is_empty() { are_lines_of(lines, items[..position]) }
@@ -47,9 +53,18 @@ pub fn classify_items<E>(items: [LineItem], classify: readonly fn(Str) -> Class?
       classes.has(code) and classes[code] is none and items.any(each => each.account == code)
     }
 
+    invariant unknown.keys() == distinct(misses)
+    invariant misses
+      == items[..position].map(each => each.account).filter(code => classify(code) is none)
+
     match classes.get_or_insert_by(item.account, () => classify(item.account)) {
       some(class) => lines[position] = Line { item, class }
-      none => unknown.add(item.account)
+      none => {
+        proof one_more_name(misses, item.account)
+        prove unknown.has(item.account) == misses.has(item.account)
+        spec misses += [item.account]
+        unknown.add(item.account)
+      }
     }
   }
 

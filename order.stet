@@ -9,3 +9,10 @@ pub spec fn distinct<T: Exact>(names: [T]) -> [T] {
   earlier = distinct(names[..names.size - 1])
   if earlier.has(last) { earlier } else { earlier + [last] }
 }
+
+pub proof fn one_more_name<T: Exact>(names: [T], name: T) {
+  claim identical(
+    distinct(names + [name]),
+    if names.has(name) { distinct(names) } else { distinct(names) + [name] },
+  )
+}

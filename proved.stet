@@ -3,7 +3,8 @@ part proofs/same_report
 
 import ./budget_rollup { roll_up }
 import ./exceptions { Exception }
-import ./lines { Class, Line, LineItem, Lines, are_numbered }
+import ./lines { Class, Line, LineItem, Lines, UnknownAccounts, are_lines_of, are_numbered }
+import ./order { distinct }
 import ./report { Report }
 import ./totals { FunctionRollup, Rollup, Totals }
 import ./transfers { Pair, are_earliest_first, are_matched, is_paired, share_no_line }
@@ -24,6 +25,23 @@ pub proof fn lines_determine_the_report(a: Report, b: Report) {
 
 // A chart stands for any classifier that always gives a code the same answer.
 pub type Chart = Map<Text, Class>
+
+// Every budget gets a report of its own items, or else a list of all the codes that are in the way.
+pub fn roll_up_with_chart(items: [LineItem], chart: Chart) -> Report {
+  claim never panics
+  claim terminates
+  claim succeeds == items.all(item => chart.has(item.account))
+  claim if succeeds {
+    are_lines_of(result.lines, items)
+      and every _, line in result.lines { chart.get(line.item.account) == line.class }
+  }
+
+  claim if fails UnknownAccounts { codes } {
+    codes == distinct(items.map(item => item.account).filter(code => not chart.has(code)))
+  }
+
+  roll_up(items, code => chart.get(code))
+}
 
 // The same items give the same report, even if the chart has changed for codes that they don't use.
 pub fn roll_up_twice(items: [LineItem], chart: Chart, later_chart: Chart) -> (Report, Report) {
