@@ -16,7 +16,6 @@ pub proof fn lines_determine_the_report(a: Report, b: Report) {
   claim identical(a, b)
 
   maps_go_by_entries()
-  prove identical(a.lines, b.lines)
   same_funds(a, b)
   same_pairs(a, b)
   same_rollup(a.consolidated, b.consolidated)

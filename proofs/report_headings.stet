@@ -12,8 +12,6 @@ proof fn headings_have_lines(rollup: Rollup) {
       }
     }
   } by {
-    prove rollup.functions.keys().has(name)
-    prove any line in rollup.lines.values() { line.class.function == name }
     departments_have_lines(
       function,
       rollup.lines.values().filter(line => line.class.function == name),

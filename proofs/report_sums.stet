@@ -115,23 +115,6 @@ proof fn totals_add_up<Group: Copy>(
     groups_add_up(lines, name_of, groups, totals_of, figure)
     figure_is_sum(whole, lines, figure)
   }
-
-  every_figure_adds_up(whole, parts)
-}
-
-proof fn every_figure_adds_up(whole: Totals, parts: [Totals]) {
-  require every figure: Figure {
-    figure_in(whole, figure) == parts.sum(part => figure_in(part, figure))
-  }
-
-  claim whole.is_sum_of(parts)
-
-  prove figure_in(whole, :total) == parts.sum(part => figure_in(part, :total))
-  prove figure_in(whole, :revenue) == parts.sum(part => figure_in(part, :revenue))
-  prove figure_in(whole, :expenses) == parts.sum(part => figure_in(part, :expenses))
-  prove figure_in(whole, :transfers_in) == parts.sum(part => figure_in(part, :transfers_in))
-  prove figure_in(whole, :transfers_out) == parts.sum(part => figure_in(part, :transfers_out))
-  prove figure_in(whole, :net) == parts.sum(part => figure_in(part, :net))
 }
 
 // Each line is in exactly one group, which is a fund, a function or a department.

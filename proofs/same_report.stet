@@ -5,7 +5,6 @@ proof fn same_funds(a: Report, b: Report) {
   require identical(a.lines, b.lines)
   claim identical(a.funds, b.funds)
 
-  maps_go_by_entries()
   prove every name, fund in a.funds { b.funds.has(name) and identical(fund, b.funds[name]) } by {
     prove b.funds.keys().has(name)
     same_rollup(fund, b.funds[name])
@@ -21,19 +20,15 @@ proof fn same_rollup(a: Rollup, b: Rollup) {
   claim identical(a, b)
 
   maps_go_by_entries()
-  prove identical(a.lines, b.lines)
   prove every name, function in a.functions {
     b.functions.has(name) and identical(function, b.functions[name])
   } by {
-    prove b.functions.keys().has(name)
     same_function(
       function,
       b.functions[name],
       a.lines.values().filter(line => line.class.function == name),
     )
   }
-
-  same_map(a.functions, b.functions)
 }
 
 proof fn same_function(a: FunctionRollup, b: FunctionRollup, lines: [Line]) {
@@ -42,13 +37,6 @@ proof fn same_function(a: FunctionRollup, b: FunctionRollup, lines: [Line]) {
   claim identical(a, b)
 
   maps_go_by_entries()
-  prove every name, totals in a.departments {
-    b.departments.has(name) and identical(totals, b.departments[name])
-  } by {
-    prove b.departments.keys().has(name)
-  }
-
-  same_map(a.departments, b.departments)
 }
 
 proof fn same_map<V: Copy>(a: Map<Text, V>, b: Map<Text, V>) {
@@ -57,8 +45,6 @@ proof fn same_map<V: Copy>(a: Map<Text, V>, b: Map<Text, V>) {
   claim identical(a, b)
 
   maps_go_by_entries()
-  prove every at in 0..a.size { identical(a.entry_list()[at], b.entry_list()[at]) }
-  prove identical(a.entry_list(), b.entry_list())
 }
 
 proof fn same_pairs(a: Report, b: Report) {
@@ -86,12 +72,10 @@ proof fn same_first_pairs(a: [Pair], b: [Pair], lines: Lines, count: Int) {
   if count > 0 {
     last = count - 1
     same_first_pairs(a, b, lines, last)
+
+    // Each list's next pair is among the matches that the other one chose from.
     pair_was_free(a, lines, last)
     pair_was_free(b, lines, last)
-    prove a[last].is_next_after(a[..last], lines) and b[last].is_next_after(a[..last], lines)
-    prove a[last].out_position == b[last].out_position
-      and a[last].in_position == b[last].in_position
-    prove identical(a[last], b[last])
   }
 }
 
@@ -104,16 +88,8 @@ proof fn no_pair_follows(report: Report, pairs: [Pair]) {
 
   count = report.eliminated.size
   if pairs.size > count and identical(pairs[..count], report.eliminated) {
-    next = pairs[count]
     pair_was_free(pairs, report.lines, count)
-    unpaired_line_is_left(report, next.out_position)
-    unpaired_line_is_left(report, next.in_position)
   }
-}
-
-proof fn unpaired_line_is_left(report: Report, position: Int) {
-  require report.lines.has(position), not is_paired(report.eliminated, position)
-  claim report.consolidated.lines.get(position) == report.lines[position]
 }
 
 proof fn pair_was_free(pairs: [Pair], lines: Lines, at: Int) {
@@ -127,11 +103,7 @@ proof fn same_exceptions(a: Report, b: Report) {
   require identical(a.consolidated.lines, b.consolidated.lines)
   claim identical(a.exceptions, b.exceptions)
 
-  maps_go_by_entries()
-  prove a.exceptions.size == b.exceptions.size
   prove every at, exception in a.exceptions { identical(exception, b.exceptions[at]) } by {
-    prove a.exceptions.map(each => (each.from, each.to))[at]
-      == b.exceptions.map(each => (each.from, each.to))[at]
     same_exception(exception, b.exceptions[at], a.consolidated.lines)
   }
 }
