@@ -14,11 +14,11 @@
 5. No transfer goes missing. One that isn't eliminated stays in the consolidated figures, and is on the exceptions list with whatever is left of its other side.
 6. Consolidating never changes the town's revenue, its expenses or its net.
 7. Rolling up the same items twice gives the same report.
+8. The classifier only looks things up, and changes nothing.
 
 ## Other rules
 - Transfers match one to one. Two installments of $250 don't match one receipt of $500, and -$500 doesn't match $500.
-- Among equal transfers, the earliest transfer out is paired with the earliest transfer in, so the later ones become exceptions. Function and department play no part in matching.
+- Among equal transfers, it's the later ones that become exceptions. Function and department play no part in matching.
 - Names and account codes are compared exactly, so "Water" and "water" are two funds.
-- Funds, functions, departments and exceptions are in order of their first line items. Eliminated pairs are in order of their transfers out.
-- A fund, function or department appears only if it has a line item. So one whose items were all eliminated isn't in the consolidated figures.
+- A function or department whose items were all eliminated isn't in the consolidated figures.
 - A department that serves two functions appears under each, with that function's share.

@@ -58,17 +58,28 @@ The work grows in step with the budget, and 200,000 items take about a second.
 ## What's proved
 These hold for every report. The claims are in report.stet.
 - A fund's total is exactly the sum of its line items, with its transfers included. Every figure for a fund, the town, a function or a department is worked out from exactly the lines that belong to it.
+- In every figure, departments add up to their function, and functions to their fund or to the town.
+- A fund, a function or a department appears if it has a line, and only then. They're in order of their first lines.
+- The `lines` of a fund, the town or an exception's side have the same positions and order as in the report's `lines`.
 - The consolidated total is the sum of the fund totals, minus each eliminated transfer once from each side.
 - Two items are eliminated only if they're a transfer out and a transfer in that name each other's funds with equal amounts. No item is in two pairs, and every item that's in none stays in the consolidated figures.
 - No two sides that match are left in the consolidated figures.
-- Every transfer that's left is on the exceptions list, together with all that's left from the same sender to the same receiver. Nothing else is on the list.
+- Every transfer that's left is on the exceptions list, together with all that's left from the same sender to the same receiver. Nothing else is on the list, which is in order of first lines.
+- An exception's `problem()` is true of the lines that are left. `no_transfer_in` and `no_transfer_out` mean that only the other side has any. `amounts_differ` means that both have some, and that no amount out equals an amount in.
 - The consolidated revenue, expenses and net each equal the sum of the funds'.
 
-It's also proved that a report's lines are your items, in order, each with the class that the classifier gives it, and that a code is only reported as unknown if an item uses it and the classifier doesn't know it. That part is proved for a classifier that always gives a code the same answer and doesn't fail.
+These hold for any items and any chart of accounts, where the classifier looks each code up in a Map. That stands for a classifier that always gives a code the same answer and doesn't fail. The claims are in proved.stet, budget_rollup.stet and report.stet.
+- `roll_up` ends without a panic, unless it runs out of memory. It gives a report if the chart has every item's code. Otherwise it lists exactly the unknown codes, each once, in order of first use.
+- A report's lines are your items, under their positions, each with the class that the chart gives it.
+- Each transfer out, in order, is paired with the earliest matching transfer in that's still free, and the pairs are listed in that order.
+- The same items give the same report, down to the order of every entry, as long as the chart's answers for their codes are the same. This proof leaves out the hash tables inside Maps, which no code can see.
+
+## What the compiler checks
+A classifier that edits a variable outside itself, changes your chart through a port or writes a file doesn't compile. test/readonly_classifier.sh tries each of those. A classifier can still log, and can read the clock or a chart that someone else edits. If its answers change between two rollups, so may the reports.
 
 ## What's only tested
-- The same items give the same report. That takes a classifier whose answers don't change, and `readonly` doesn't stop one from reading the clock or a chart that someone else edits.
-- Which of several equal transfers are paired, the order of a report's entries, and which `problem()` an exception has.
-- The classifier is asked once about each code, its failures pass through, and no unknown code is left off the list.
+- The classifier is asked once about each code, so a code means one thing throughout a report, even if the answers change.
+- A classifier's own failure passes through.
+- The wording of `UnknownAccounts`, the demo, and that 200,000 items give the right totals. Their time is printed, but nothing checks it.
 
-The tests also compare whole reports with a slow version, on generated budgets.
+The tests also compare whole reports with a slow version, on generated budgets and on every list of four transfers of two amounts between two funds.
