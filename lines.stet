@@ -47,6 +47,7 @@ pub fn classify_items<E>(items: [LineItem], classify: readonly fn(Str) -> Class?
   var classes = Map<Text, Class?>(), lines = Lines(), unknown = Set<Text>()
   for position, item in items {
     invariant if unknown.is_empty() { are_lines_of(lines, items[..position]) }
+    invariant every done in items[..position] { classes.has(done.account) }
     invariant every code, class in classes { classify(code) == class }
     invariant every _, line in lines { classify(line.item.account) == line.class }
     invariant every code in unknown {

@@ -42,6 +42,25 @@ pub fn roll_up_with_chart(items: [LineItem], chart: Chart) -> Report {
   roll_up(items, code => chart.get(code))
 }
 
+pub data Outage { code: Text }
+
+// This classifier fails for the codes that are down. The first such failure reaches the caller as
+// it is, and is never mistaken for an unknown code, or hidden by one.
+pub fn roll_up_with_outages(items: [LineItem], chart: Chart, down: Set<Text>) -> Report {
+  claim never panics
+  claim terminates
+  claim succeeds == items.all(item => chart.has(item.account) and not down.has(item.account))
+  claim (fails Outage { .. }) == items.any(item => down.has(item.account))
+  claim if fails Outage { code } {
+    items.first_where(item => down.has(item.account)) is some(first) and code == first.account
+  }
+
+  roll_up(items, code => {
+    if down.has(code) { fail Outage { code } }
+    chart.get(code)
+  })
+}
+
 // The same items give the same report, even if the chart has changed for codes that they don't use.
 pub fn roll_up_twice(items: [LineItem], chart: Chart, later_chart: Chart) -> (Report, Report) {
   proved require every item in items { chart.get(item.account) == later_chart.get(item.account) }

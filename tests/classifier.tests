@@ -1,4 +1,4 @@
-// Classifiers that the proofs don't cover: one whose answers change, and one that fails.
+// Classifiers that do more than look in a Map: one whose answers change, and one that fails.
 import budget_rollup { Class, UnknownAccounts, roll_up }
 
 import ./town { classify, item }
