@@ -76,11 +76,14 @@ These hold for any items and any chart of accounts, where the classifier looks e
 
 A classifier may also fail for some codes, and look the rest up in a Map. Then `roll_up` passes on its failure for the first item with such a code, even if other codes are unknown. If no item has one, it still gives a report whenever the chart has every code. That claim is in proved.stet.
 
+With either kind of classifier, no code is asked about twice, nothing is asked after a failure, and each line has the answer that its code was given. Those claims are in lines.stet, and count the calls of its helper `ask`.
+
 ## What the compiler checks
 A classifier that edits a variable outside itself, changes your chart through a port or writes a file doesn't compile. test/readonly_classifier.sh tries each of those. A classifier can still log, and can read the clock or a chart that someone else edits. If its answers change between two rollups, so may the reports.
 
 ## What's only tested
-- The classifier is asked once about each code, so a code means one thing throughout a report, even if the answers change.
+- That `ask`, the one line that calls the classifier, calls it just once, and that nothing else does.
+- Classifiers that use a port, including one whose answers change and one that fails.
 - The wording of `UnknownAccounts`, the demo, and that 200,000 items give the right totals. Their time is printed, but nothing checks it.
 
 The tests also compare whole reports with a slow version, on generated budgets and on every list of four transfers of two amounts between two funds.

@@ -43,6 +43,12 @@ pub fn classify_items<E>(items: [LineItem], classify: readonly fn(Str) -> Class?
     codes == distinct(items.map(item => item.account).filter(code => classify(code) is none))
   }
 
+  // These don't take the classifier's answers to be the same each time.
+  claim before ask(code, _) { ask(code) never called and ask never failed }
+  claim if succeeds {
+    every _, line in result { was_answered(line.item.account, line.class) }
+  }
+
   spec var misses: [Text] = []
   var classes = Map<Text, Class?>(), lines = Lines(), unknown = Set<Text>()
   for position, item in items {
@@ -54,11 +60,16 @@ pub fn classify_items<E>(items: [LineItem], classify: readonly fn(Str) -> Class?
       classes.has(code) and classes[code] is none and items.any(each => each.account == code)
     }
 
+    invariant ask never failed
+    invariant every ask(code, _) returned _ { classes.has(code) }
+    invariant every code, class in classes { was_answered(code, class) }
+    invariant every _, line in lines { was_answered(line.item.account, line.class) }
+
     invariant unknown.keys() == distinct(misses)
     invariant misses
       == items[..position].map(each => each.account).filter(code => classify(code) is none)
 
-    match classes.get_or_insert_by(item.account, () => classify(item.account)) {
+    match classes.get_or_insert_by(item.account, () => ask(item.account, classify)) {
       some(class) => lines[position] = Line { item, class }
       none => {
         proof one_more_name(misses, item.account)
@@ -71,6 +82,15 @@ pub fn classify_items<E>(items: [LineItem], classify: readonly fn(Str) -> Class?
 
   if not unknown.is_empty() { fail UnknownAccounts { codes: unknown.keys() } }
   lines
+}
+
+// A claim can't name a parameter's calls, so the classifier is only called through this.
+fn ask<E>(code: Str, classify: readonly fn(Str) -> Class? fails E) -> Class? fails E {
+  classify(code)
+}
+
+spec fn was_answered(code: Str, class: Class?) -> Bool {
+  any ask(asked, _) returned answer { asked == code and answer == class }
 }
 
 // There's one line for each item, in order, under the item's position.

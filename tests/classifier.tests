@@ -55,6 +55,28 @@ test "a classifier's failure reaches the caller, whatever items are around it" {
   expect roll_up(items, fails_on_roads) fails ChartIsDown { code: "roads" }
 }
 
+port RemoteChart {
+  look_up(code: Str) readonly -> Class? fails ChartIsDown
+}
+
+type BrokenChart {}
+
+BrokenChart is RemoteChart {
+  fn look_up(self, code: Str) -> Class? { fails_on_roads(code) }
+}
+
+test "a classifier that has failed isn't asked again, about any code" (
+  before: List<Account>,
+  after: List<Account>,
+) with RemoteChart = BrokenChart {} {
+  items = (before + [Account.roads] + after).map(account => item("General", account.name, 1))
+  expect roll_up(items, code => RemoteChart.look_up(code)) fails ChartIsDown { code: "roads" }
+
+  codes = Set.of(items.map(each => each.account))
+  failed_at = codes.position("roads") else panic("an item has that code")
+  expect RemoteChart.look_up.calls.map(call => call.args.code) == codes.keys()[..failed_at + 1]
+}
+
 test "a classifier that can fail gives the same report when it doesn't" {
   items = [item("General", "tax", 9), item("General", "to Water", 5)]
   expect roll_up(items, fails_on_roads) == roll_up(items, classify)
