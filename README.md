@@ -53,7 +53,7 @@ demo/main.stet prints a fuller report, with a mismatched transfer. Run it with `
 
 A `Rollup` has `totals`, the `lines` behind them, and `functions`, each with its own `totals` and `departments`. `Totals` has `revenue`, `expenses`, `transfers_in`, `transfers_out`, their plain sum `total`, and `net`, which is money in less money out. All are cents in an `i128`, so they can't overflow.
 
-The work grows in step with the budget, and 200,000 items take about a second.
+The work grows in step with the budget, and 200,000 items take about a second and 200 to 500 MB.
 
 ## What's proved
 These hold for every report. The claims are in report.stet.
@@ -84,6 +84,7 @@ A classifier that edits a variable outside itself, changes your chart through a 
 ## What's only tested
 - That `ask`, the one line that calls the classifier, calls it just once, and that nothing else does.
 - Classifiers that use a port, including one whose answers change and one that fails.
-- The wording of `UnknownAccounts`, the demo, and that 200,000 items give the right totals. Their time is printed, but nothing checks it.
+- The wording of `UnknownAccounts`, the demo, and that 200,000 items give the right totals.
+- That the work grows in step with the budget. In each of four shapes, 200,000 items may take at most 8 times as long as 50 budgets of 4,000. Nothing checks the time itself, or the memory.
 
 The tests also compare whole reports with a slow version, on generated budgets and on every list of four transfers of two amounts between two funds.
