@@ -64,6 +64,7 @@ pub fn roll_up_with_outages(items: [LineItem], chart: Chart, down: Set<Text>) ->
 // The same items give the same report, even if the chart has changed for codes that they don't use.
 pub fn roll_up_twice(items: [LineItem], chart: Chart, later_chart: Chart) -> (Report, Report) {
   proved require every item in items { chart.get(item.account) == later_chart.get(item.account) }
+  claim succeeds == items.all(item => chart.has(item.account))
   claim if succeeds { identical(result.0, result.1) }
 
   first = roll_up(items, code => chart.get(code))
