@@ -79,7 +79,7 @@ A classifier may also fail for some codes, and look the rest up in a Map. Then `
 With either kind of classifier, no code is asked about twice, nothing is asked after a failure, and each line has the answer that its code was given. Those claims are in lines.stet, and count the calls of its helper `ask`.
 
 ## What the compiler checks
-A classifier that edits a variable outside itself, changes your chart through a port or writes a file doesn't compile. test/readonly_classifier.sh tries each of those. A classifier can still log, and can read the clock or a chart that someone else edits. If its answers change between two rollups, so may the reports.
+A classifier that edits a variable outside itself, changes your chart through a port or writes a file doesn't compile. test/readonly_classifier.sh tries each of those. A classifier can still log and print, draw random numbers, and read the clock, a setting, a file or a chart that someone else edits. If its answers change between two rollups, so may the reports.
 
 ## What's only tested
 - That `ask`, the one line that calls the classifier, calls it just once, and that nothing else does.
