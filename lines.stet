@@ -43,7 +43,7 @@ pub fn classify_items<E>(items: [LineItem], classify: readonly fn(Str) -> Class?
     codes == distinct(items.map(item => item.account).filter(code => classify(code) is none))
   }
 
-  // These don't take the classifier's answers to be the same each time.
+  // Nothing is asked twice or after a failure, and each line has the answer for its code.
   claim before ask(code, _) { ask(code) never called and ask never failed }
   claim if succeeds {
     every _, line in result { was_answered(line.item.account, line.class) }
