@@ -1,11 +1,7 @@
 # Notes
 
 ## Open questions about the spec
-1. **What does a "total" add up?** The spec says that a fund's total is "exactly the sum of its line items", and that a matched transfer is subtracted "once from each side". So `total` adds the amounts as given, whatever their kind, and a matched transfer of $100 lowers the consolidated total by $200. That sum mixes income with spending, so each total also comes split by kind, and as a `net`.
-2. **Where do function and department come from?** A line item has only a fund, an account code and an amount. So the classifier supplies both, from the account code.
-3. **What is a "mismatched" transfer?** Here, one whose sides name each other's funds and differ in amount. Sides that disagree about a fund are listed as two unmatched transfers, since linking them would be a guess.
-4. **Can a fund transfer to itself?** Here, yes. Two sides in one fund that both name it do "name each other's funds", so they're eliminated if their amounts are equal.
-5. **Who makes sure that the classifier gives the same answers each time?** Here, the caller. The spec's `readonly fn` may read the clock or draw a random number, and then the same items can give two reports. A `pure fn` can't do either, but it also can't consult a chart in a file or behind a `readonly` port, so callers would have to load theirs first.
+1. **Does naming a group as a parent count as its "first appearance"?** Here, no. Shared names and groups that are their own ancestors are listed in the order of the groups that have those names. So C (parent B), A (parent B) and B (parent A) give A and then B. Counting C's mention would give B and then A.
 
 ## Rules that must always hold
 1. A fund's total is exactly the sum of its line items, with its transfers included. Its functions and departments add up to it.
@@ -14,12 +10,22 @@
 4. The town never appears to spend money twice: no two sides that match are left in the consolidated figures.
 5. No transfer goes missing. One that isn't eliminated stays in the consolidated figures, and is on the exceptions list with whatever is left of its other side.
 6. Consolidating never changes the town's revenue, its expenses or its net.
-7. Rolling up the same items twice gives the same report, as long as the classifier gives the same answers.
+7. Rolling up the same items twice gives the same report, as long as the classifier gives the same answers. Keeping them steady is the caller's job.
 8. The classifier only looks things up, and changes nothing.
+9. A combining statement ties out in all six figures. A group's own funds plus the groups directly beneath it, less its eliminations, equal the group. The top groups, less the town's eliminations, equal the consolidated figures.
+10. Every matched pair is in the eliminations of exactly one group, or the town, and nothing else is.
+11. Grouping never changes revenue, expenses or net: a group's are the sums of its funds'.
 
 ## Other rules
+- A mismatch is between the same two funds. Sides that disagree about a fund are listed as two unmatched transfers.
+- A fund's matched transfer to itself is eliminated. In a combining statement, the group that lists the fund eliminates it.
 - Transfers match one to one. Two installments of $250 don't match one receipt of $500, and -$500 doesn't match $500.
 - Among equal transfers, it's the later ones that become exceptions. Function and department play no part in matching, so the order of the items can decide which department keeps an unmatched transfer in the consolidated figures.
-- Names and account codes are compared exactly, so "Water" and "water" are two funds.
+- Names and account codes are compared exactly, so "Water" and "water" are two funds, or two groups. A group may share its name with a fund.
 - A function or department whose items were all eliminated isn't in the consolidated figures.
 - A department that serves two functions appears under each, with that function's share.
+- A group holds its own funds and those of all the groups beneath it, to any depth. A parent may come later in the list, and a listed fund needn't have items.
+- A combining statement uses the report's own pairs and exceptions, in the report's order. A pair is eliminated by the lowest group that holds both of its funds, or else by the town, and is left out of the figures of every group that holds both.
+- A pair that crosses a group's edge is listed as sent or received. The group's side stays in its figures, and isn't an exception.
+- A group has each exception whose sender or receiver it holds, whole, even if all of the lines are outside it. A fund that's only named by a transfer, and has no items, needn't be in a group.
+- There's no statement if a name is shared, a parent is missing, a group is its own ancestor, a fund is listed twice, or a fund with items is in no group. One failure lists them all by kind, each name once, in order of first appearance. Groups that are their own ancestors are only looked for if no name is shared.
