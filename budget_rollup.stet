@@ -1,11 +1,13 @@
 // Rolls up a town's line items by fund, function and department, and eliminates matched transfers
-// between funds from the consolidated figures.
+// between funds from the consolidated figures. A report can then be combined by groups of funds.
 
 pub module
 
 import ./exceptions
+import ./groups { Hierarchy }
 import ./lines
 import ./report
+import ./statement
 import ./totals
 import ./transfers
 
@@ -23,6 +25,11 @@ pub type Pair = transfers.Pair
 pub type Exception = exceptions.Exception
 pub type Problem = exceptions.Problem
 pub type Report = report.Report
+pub type Group = groups.Group
+pub type BadGroups = groups.BadGroups
+pub type Statement = statement.Statement
+pub type GroupStatement = statement.GroupStatement
+pub type Eliminations = statement.Eliminations
 
 // `classify` is asked once about each account code, and returns none if it doesn't know the code.
 // Then there's no report, since its totals would leave money out.
@@ -45,4 +52,9 @@ pub fn roll_up<E>(items: [LineItem], classify: readonly fn(Str) -> Class? fails 
   }
 
   Report.of(lines.classify_items(items, classify))
+}
+
+// Makes a combining statement. Each fund that has items has to be listed in exactly one group.
+pub fn combine(report: Report, groups: [Group]) -> Statement fails BadGroups {
+  Statement.of(report, Hierarchy.of(groups, report.funds.keys()))
 }

@@ -85,6 +85,33 @@ pub fn Hierarchy.of(groups: [Group], funds: [Text]) -> Hierarchy fails BadGroups
   Hierarchy { groups, parents, homes, ranks: components.labels }
 }
 
+pub fn Hierarchy.town(self) -> Place { @groups.size }
+
+// A transfer may name a fund that has no items and is in no group. Only the town holds that one.
+fn Hierarchy.home_of(self, fund: Str) -> Place { @homes.get(fund) else @town() }
+
+// The lowest group that holds both funds, or else the town.
+pub fn Hierarchy.lowest_over(self, fund: Str, other_fund: Str) -> Place {
+  var a = @home_of(fund), b = @home_of(other_fund)
+  while a != b {
+    if a == @town() or b == @town() { return @town() }
+    if @ranks[a] > @ranks[b] { a = @parents[a] } else { b = @parents[b] }
+  }
+
+  a
+}
+
+// The groups that hold the fund and are beneath `top`, which has to hold it too.
+pub fn Hierarchy.holders_below(self, top: Place, fund: Str) -> List<Place> {
+  var holders = List<Place>(), at = @home_of(fund)
+  while at != top {
+    holders.push(at)
+    at = @parents[at]
+  }
+
+  holders
+}
+
 // The names that occur more than once, in order of their first appearances.
 fn repeated(names: [Text]) -> List<Text> {
   var counts = Map<Text, Int>()
