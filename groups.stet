@@ -112,6 +112,16 @@ pub fn Hierarchy.holders_below(self, top: Place, fund: Str) -> List<Place> {
   holders
 }
 
+// The groups that hold the fund, and not the other one.
+pub fn Hierarchy.holders_without(self, fund: Str, other_fund: Str) -> List<Place> {
+  @holders_below(@lowest_over(fund, other_fund), fund)
+}
+
+// The groups that hold one of the funds or both, each once.
+pub fn Hierarchy.holders_of_either(self, fund: Str, other_fund: Str) -> List<Place> {
+  @holders_below(@town(), fund) + @holders_without(other_fund, fund)
+}
+
 // The names that occur more than once, in order of their first appearances.
 fn repeated(names: [Text]) -> List<Text> {
   var counts = Map<Text, Int>()

@@ -1,4 +1,5 @@
 // A combining statement, which shows a report by groups of funds.
+import ./exceptions { Exception }
 import ./groups { Hierarchy, Place }
 import ./lines { Lines }
 import ./report { Report }
@@ -13,6 +14,10 @@ pub data Statement {
 pub data GroupStatement {
   figures: Rollup,  // The items of the funds that it holds, less the pairs between those funds.
   eliminations: Eliminations,  // The pairs for which it's the lowest group to hold both funds.
+  // The pairs that cross its edge. Its own side of each is in its figures.
+  sent: List<Pair>,
+  received: List<Pair>,
+  exceptions: List<Exception>,  // Those whose sender or receiver it holds, with all of their lines.
 }
 
 // Matched pairs, and the totals of their items on both sides.
@@ -24,12 +29,26 @@ internal fn Statement.of(report: Report, hierarchy: Hierarchy) -> Statement {
   town = hierarchy.town()
   lines = lines_by_group(report, hierarchy)
   eliminated = distribute(report.eliminated, town + 1, pair => [eliminator_of(pair, hierarchy)])
+  sent = distribute(report.eliminated, town, pair => {
+    hierarchy.holders_without(pair.transfer.from, pair.transfer.to)
+  })
+
+  received = distribute(report.eliminated, town, pair => {
+    hierarchy.holders_without(pair.transfer.to, pair.transfer.from)
+  })
+
+  exceptions = distribute(report.exceptions, town, exception => {
+    hierarchy.holders_of_either(exception.from, exception.to)
+  })
 
   var groups = Map<Text, GroupStatement>()
   for at, group_lines in take lines {
     groups[hierarchy.groups[at].name] = GroupStatement {
       figures: Rollup.of(group_lines),
       eliminations: Eliminations.of(eliminated[at]),
+      sent: sent[at],
+      received: received[at],
+      exceptions: exceptions[at],
     }
   }
 

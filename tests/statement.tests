@@ -66,6 +66,13 @@ fn expect_eliminations(eliminations: Eliminations, pairs: [(Int, Int)], totals: 
   expect six(eliminations.totals) == totals
 }
 
+fn routes(group: GroupStatement) -> List<Text> {
+  group.exceptions.map(exception => {
+    sides = "out {exception.transfers_out.keys()}, in {exception.transfers_in.keys()}"
+    "{exception.from} to {exception.to}: {sides}"
+  })
+}
+
 test "each pair is eliminated by the lowest group that holds both funds, or by the town" {
   statement = statement_on(town_items)
   expect statement.groups.keys() == ["Special revenue", "Governmental", "Enterprise"]
@@ -89,6 +96,76 @@ test "each pair is eliminated by the lowest group that holds both funds, or by t
   expect roll_up(town_items, classify).consolidated.totals.total == 1565 + 380 - 50
 }
 
+test "a pair that crosses a group's edge is sent or received, and isn't an exception" {
+  groups = statement_on(town_items).groups
+  expect groups.map((_, group) => positions(group.sent)) == [[], [], [(6, 7)]]
+  expect groups.map((_, group) => positions(group.received)) == [[(2, 3)], [(6, 7)], []]
+  expect groups.all((_, group) => group.exceptions.is_empty())
+}
+
+test "a mismatch inside a group stays in its figures, and is its exception" {
+  var items = town_items
+  items[9].cents = 45
+  statement = statement_on(items)
+
+  enterprise = statement.groups["Enterprise"]
+  expect_figures(enterprise, [5, 6, 8, 9, 10], [320, 35, 45, 65, 465, 265])
+  expect_eliminations(enterprise.eliminations, [], [0; 6])
+  expect positions(enterprise.sent) == [(6, 7)]
+  expect routes(enterprise) == ["Water to Sewer: out [8], in [9]"]
+
+  matched = statement_on(town_items)
+  expect statement.groups["Special revenue"] == matched.groups["Special revenue"]
+  expect statement.groups["Governmental"] == matched.groups["Governmental"]
+  expect statement.town_eliminations == matched.town_eliminations
+}
+
+test "an exception is in each group that holds its sender or receiver, even one with no items" {
+  items = town_items + [item("Water", "to General", 25), item("Roads", "to Parks", 7)]
+  report = roll_up(items, classify)
+  expect positions(report.eliminated) == [(2, 3), (6, 7), (8, 9)]
+
+  groups = combine(report, town_groups + [Group { name: "Capital", funds: ["Parks"] }]).groups
+  to_general = "Water to General: out [11], in []"
+  to_parks = "Roads to Parks: out [12], in []"
+  expect groups.map((_, group) => routes(group))
+    == [[to_parks], [to_general, to_parks], [to_general], [to_parks]]
+
+  expect_figures(groups["Special revenue"], [3, 4, 12], [0, 140, 150, 7, 297, 3])
+  expect_figures(groups["Governmental"], [0, 1, 4, 7, 12], [900, 640, 25, 7, 1572, 278])
+  expect_figures(groups["Enterprise"], [5, 6, 10, 11], [320, 35, 0, 50, 405, 235])
+  expect positions(groups["Enterprise"].sent) == [(6, 7)]
+  expect_figures(groups["Capital"], [], [0; 6])
+  expect groups["Capital"].figures.functions.is_empty()
+}
+
+test "an exception may name a fund that has no items and is in no group" {
+  groups = statement_on([item("Roads", "from State", 7), item("Water", "to Parks", 3)]).groups
+  from_state = "State to Roads: out [], in [0]"
+  expect groups.map((_, group) => routes(group))
+    == [[from_state], [from_state], ["Water to Parks: out [1], in []"]]
+}
+
+test "a fund's transfer to itself is eliminated by its own group, and a reversal is sent" {
+  statement = statement_on(
+    town_items + [
+      item("Roads", "to Roads", 5),
+      item("Roads", "from Roads", 5),
+      item("Roads", "to Sewer", -10),
+      item("Sewer", "from Roads", -10),
+    ]
+  )
+
+  groups = statement.groups
+  expect groups.map((_, group) => positions(group.eliminations.pairs))
+    == [[(11, 12)], [(2, 3)], [(8, 9)]]
+  expect groups.map((_, group) => six(group.figures.totals))
+    == [[0, 140, 150, -10, 280, 20], [900, 640, 25, -10, 1555, 295], [320, 35, -10, 25, 370, 250]]
+  expect groups.map((_, group) => positions(group.sent)) == [[(13, 14)], [(13, 14)], [(6, 7)]]
+  expect positions(groups["Enterprise"].received) == [(13, 14)]
+  expect_eliminations(statement.town_eliminations, [(6, 7), (13, 14)], [0, 0, 15, 15, 30, 0])
+}
+
 test "one group over everything has the consolidated figures" {
   report = roll_up(town_items, classify)
   statement = combine(report, [
@@ -102,6 +179,7 @@ test "one group over everything has the consolidated figures" {
   expect_eliminations(statement.town_eliminations, [], [0; 6])
 
   all = statement.groups["All"]
+  expect all.sent.is_empty() and all.received.is_empty()
   expect all.figures == report.consolidated
   expect_figures(all, [0, 1, 4, 5, 10], [1220, 675, 0, 0, 1895, 545])
   expect all.figures.functions.keys() == ["Income", "Services"]
