@@ -2,16 +2,16 @@
 import budget_rollup { Class, Kind, LineItem, Problem, Report, Rollup, Totals, roll_up }
 
 // There are few values of each thing, so that transfers often match or nearly match.
-type Fund = general | water | grants
-type Flow = revenue | expense | to(Fund) | from(Fund)
-type Unit = north | south
-type Cents = Int where -1 <= it <= 2
-data Row { fund: Fund, flow: Flow, function: Unit, department: Unit, cents: Cents }
+pub type Fund = general | water | grants
+pub type Flow = revenue | expense | to(Fund) | from(Fund)
+pub type Unit = north | south
+pub type Cents = Int where -1 <= it <= 2
+pub data Row { fund: Fund, flow: Flow, function: Unit, department: Unit, cents: Cents }
 
 // A matched transfer is rare by chance, so it can also be drawn whole.
-type Entry = single(Row) | with_other_side(Row)
+pub type Entry = single(Row) | with_other_side(Row)
 
-fn rows_of(entries: [Entry]) -> List<Row> {
+pub fn rows_of(entries: [Entry]) -> List<Row> {
   var rows = List<Row>(), other_sides = List<Row>()
   for entry in entries {
     match entry {
@@ -30,7 +30,7 @@ fn rows_of(entries: [Entry]) -> List<Row> {
   rows + other_sides
 }
 
-fn report_on(rows: [Row]) -> Report {
+pub fn report_on(rows: [Row]) -> Report {
   var items = List<LineItem>(), chart = Map<Text, Class>()
   for row in rows {
     kind: Kind = match row.flow {
@@ -85,7 +85,7 @@ fn model_exceptions(rows: [Row], left: [Int]) -> List<Listing> {
   listings.sorted_by(listing => (listing.sent + listing.received).sorted())
 }
 
-fn model_totals(rows: [Row]) -> Totals {
+pub fn model_totals(rows: [Row]) -> Totals {
   Totals {
     revenue: rows.filter(row => row.flow is :revenue).sum(row => Int(row.cents)),
     expenses: rows.filter(row => row.flow is :expense).sum(row => Int(row.cents)),
@@ -96,7 +96,7 @@ fn model_totals(rows: [Row]) -> Totals {
   }
 }
 
-fn expect_rollup(rollup: Rollup, all_rows: [Row], positions: [Int]) {
+pub fn expect_rollup(rollup: Rollup, all_rows: [Row], positions: [Int]) {
   rows = positions.map(at => all_rows[at])
   expect rollup.lines.keys() == positions
   expect rollup.totals == model_totals(rows)
