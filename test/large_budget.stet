@@ -1,8 +1,9 @@
 // Rolls up budgets far larger than a town's, in the shapes that would make a search for matches
-// slow. Checks their reports, and that their time grows in step with their size.
+// slow. Checks their reports and combining statements, and that their time grows in step with their
+// size.
 import unix
 
-import budget_rollup { Class, Kind, LineItem, roll_up }
+import budget_rollup { BadGroups, Class, Group, Kind, LineItem, combine, roll_up }
 
 const large_count = 100_000  // A budget has two items for each of its count.
 
@@ -14,6 +15,7 @@ const small_budgets = 50
 const max_slowdown = 8
 
 type Shape = equal_transfers | mismatches_between_two_funds | a_fund_for_each_mismatch | expenses
+type Grouping = three_levels | a_group_for_each_fund | one_deep_chain | one_long_cycle
 
 fn classify(code: Str) -> Class? {
   (word, rest) = code.cut(' ')
@@ -71,18 +73,81 @@ fn verify(shape: Shape, count: Int) -> Int {
   nanos
 }
 
-fn main() {
-  for shape in Shape.all {
-    var small = 0
-    for _ in 0..small_budgets { small += verify(shape, large_count / small_budgets) }
-
-    // Other programs can slow the memory down for a while, so a slow run gets two more tries.
-    var large = verify(shape, large_count)
-    for _ in 0..2 {
-      if large > small * max_slowdown { large = verify(shape, large_count) }
+// Forty funds in eight groups, in two, in one that also lists General.
+fn three_levels() -> List<Group> {
+  var groups = List.filled_by(8, n => {
+    Group {
+      name: "Low {n}",
+      funds: List.filled_by(5, at => "Fund {5 * n + at}"),
+      parent: "Middle {n % 2}",
     }
+  })
 
-    Console.print("{shape}: {large / 1_000_000} ms as one budget, {small / 1_000_000} ms as many")
-    if large > small * max_slowdown { panic("{shape}: the time grows faster than the budget") }
+  for n in 0..2 {
+    groups.push(Group { name: "Middle {n}", funds: [], parent: "Top" })
+  }
+
+  groups + [Group { name: "Top", funds: ["General"] }]
+}
+
+// Each group is under the next, and the first has the funds.
+fn chain(count: Int, last_parent: Text?) -> List<Group> {
+  List.filled_by(count, n => Group {
+    name: "{n}",
+    funds: if n == 0 { ["General", "Fund 0"] } else { [] },
+    parent: if n + 1 < count { "{n + 1}" } else { last_parent },
+  })
+}
+
+// Like `verify`, for a combining statement. The time leaves out the report.
+fn verify_statement(grouping: Grouping, count: Int) -> Int {
+  half = count / 2
+  (items, groups, lines, town_pairs): (List<LineItem>, List<Group>, Int, Int) = match grouping {
+    // Each expense is in three groups, and each transfer in is in two.
+    :three_levels => (expenses(half) + transfers(half, 40, 0), three_levels(), 4 * count, 0)
+    :a_group_for_each_fund => {
+      own = List.filled_by(count, n => Group { name: "{n}", funds: ["Fund {n}"] })
+      general = Group { name: "General", funds: ["General"] }
+      (transfers(count, count, 0), own + [general], 2 * count, count)
+    }
+    :one_deep_chain => (transfers(count, 1, 0), chain(count, none), 0, 0)
+    :one_long_cycle => (transfers(count, 1, 0), chain(count, "0"), 0, 0)
+  }
+
+  report = roll_up(items, classify)
+  started = unix.Process.read_clock(:thread)
+  statement = combine(report, groups) catch BadGroups(mistakes) {
+    nanos = unix.Process.read_clock(:thread) - started
+    if grouping is :one_long_cycle and mistakes.own_ancestors.size == count { return nanos }
+    panic("{grouping}: wrong failure")
+  }
+
+  nanos = unix.Process.read_clock(:thread) - started
+  if grouping is :one_long_cycle { panic("{grouping}: no failure") }
+
+  line_count = statement.groups.map((_, group) => Int(group.figures.lines.size)).sum()
+  found = (line_count, Int(statement.town_eliminations.pairs.size))
+  if found != (lines, town_pairs) { panic("{grouping}: wrong statement, {found}") }
+  nanos
+}
+
+fn check_growth<E>(name: Str, nanos_for: fn(Int) -> Int fails E) fails E {
+  var small = 0
+  for _ in 0..small_budgets { small += nanos_for(large_count / small_budgets) }
+
+  // Other programs can slow the memory down for a while, so a slow run gets two more tries.
+  var large = nanos_for(large_count)
+  for _ in 0..2 {
+    if large > small * max_slowdown { large = nanos_for(large_count) }
+  }
+
+  Console.print("{name}: {large / 1_000_000} ms as one budget, {small / 1_000_000} ms as many")
+  if large > small * max_slowdown { panic("{name}: the time grows faster than the budget") }
+}
+
+fn main() {
+  for shape in Shape.all { check_growth(shape.name, count => verify(shape, count)) }
+  for grouping in Grouping.all {
+    check_growth(grouping.name, count => verify_statement(grouping, count))
   }
 }
