@@ -1,5 +1,5 @@
 # budget_rollup
-A Stet package that rolls up a town's line items by fund, function and department. A transfer between funds shows in each fund's own figures, and is eliminated from the consolidated ones if its two sides match. Any other transfer stays in them, and is listed as an exception.
+A Stet package that rolls up a town's line items by fund, function and department. A transfer between funds shows in each fund's own figures, and is eliminated from the consolidated ones if its two sides match. Any other transfer stays in them, and is listed as an exception. A report can then be turned into a combining statement for groups of funds.
 
 Add it to your program with `stet add DIR town/budget_rollup`, where DIR is this folder.
 
@@ -36,7 +36,7 @@ fn main() {
 }
 ```
 
-demo/main.stet prints a fuller report, with a mismatched transfer. Run it with `stet run demo/main.stet`.
+demo/main.stet prints a fuller report, with a mismatched transfer, and a combining statement. Run it with `stet run demo/main.stet`.
 
 ## What you pass
 - **Line items.** Income and spending are both positive, and so are both sides of a transfer. A negative amount is a refund or a reversal.
@@ -54,6 +54,37 @@ demo/main.stet prints a fuller report, with a mismatched transfer. Run it with `
 A `Rollup` has `totals`, the `lines` behind them, and `functions`, each with its own `totals` and `departments`. `Totals` has `revenue`, `expenses`, `transfers_in`, `transfers_out`, their plain sum `total`, and `net`, which is money in less money out. All are cents in an `i128`, so they can't overflow.
 
 The work grows in step with the budget, and 200,000 items take about a second and 200 to 500 MB.
+
+## Groups of funds
+`combine` turns a report and a list of groups into a combining statement. It doesn't ask the classifier again, or change the report. To carry on from the example above, import `Group` and `combine` too:
+
+```stet
+statement = combine(report, [
+  Group { name: "Special revenue", funds: ["Roads"], parent: "Governmental" },
+  Group { name: "Governmental", funds: ["General"] },
+])
+
+// Prints "Special revenue: 290, after eliminating 0" and "Governmental: 1040, after eliminating 300".
+for name, group in statement.groups {
+  eliminated = group.eliminations.totals.total
+  Console.print("{name}: {group.figures.totals.total}, after eliminating {eliminated}")
+}
+```
+
+A group holds its own funds and those of all the groups beneath it, to any depth. One with no parent is directly under the town. `statement.groups` has a `GroupStatement` for each, under its name and in your order.
+
+| Field of `GroupStatement` | What it holds |
+|-|-|
+| `figures` | A `Rollup` of the funds that it holds, without the matched pairs between them |
+| `eliminations` | The `pairs` for which it's the lowest group to hold both funds, and the `totals` of their items |
+| `sent`, `received` | The matched pairs to and from funds outside it. Its own side of each is in its figures |
+| `exceptions` | The report's exceptions whose sender or receiver it holds, each whole |
+
+`statement.town_eliminations` has the pairs that no one group holds. Pairs and exceptions keep the report's order.
+
+If the groups are bad, `combine` fails with `BadGroups`, which lists every mistake: `shared_names`, `missing_parents`, `own_ancestors` (looked for only if no name is shared), `repeated_funds`, and `ungrouped_funds`, which have items and are in no group.
+
+The work grows in step with the report and the statement, in which each group has its own copy of its lines. With 200,000 items, 40 funds and three levels, a statement takes under a second.
 
 ## What's proved
 These hold for every report. The claims are in report.stet.

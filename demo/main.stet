@@ -1,5 +1,8 @@
-// Rolls up a small town's budget, in which one transfer matches and another doesn't.
-import budget_rollup { Class, Exception, LineItem, Rollup, Totals, roll_up }
+// Rolls up a small town's budget, in which one transfer matches and another doesn't. Then
+// combines it by groups of funds.
+import budget_rollup {
+  Class, Exception, Group, LineItem, Pair, Rollup, Statement, Totals, combine, roll_up,
+}
 import unicode
 
 const chart: Map<Text, Class> = Map.of_pairs([
@@ -26,20 +29,54 @@ const items: List<LineItem> = [
   LineItem { fund: "Water", account: "5901", cents: 25_100_00 },
 ]
 
+const groups: List<Group> = [
+  Group { name: "Governmental", funds: ["General"] },
+  Group { name: "Special revenue", funds: ["Roads"], parent: "Governmental" },
+  Group { name: "Enterprise", funds: ["Water"] },
+]
+
 fn main() {
   report = roll_up(items, code => chart.get(code))
 
-  var rows: List<List<Text>> = [["", "Revenue", "Expenses", "Transfers in", "Transfers out", "Net"]]
+  var rows = List<List<Text>>()
   for name, fund in report.funds { rows.extend(rows_for("{name} fund", fund)) }
   rows.extend(rows_for("Consolidated", report.consolidated))
-  Console.print(unicode.format_table(rows, [:left, :right, :right, :right, :right, :right]))
+  print_table(rows)
+  print_pairs("Eliminated", report.eliminated)
+  for exception in report.exceptions { print_exception(exception) }
 
-  for pair in report.eliminated {
-    transfer = pair.transfer
-    Console.print("Eliminated: {transfer.from} to {transfer.to}, {dollars(transfer.cents)}")
+  print_statement(combine(report, groups))
+}
+
+fn print_statement(statement: Statement) {
+  Console.print("\nCombining statement")
+  for name, group in statement.groups {
+    Console.print("")
+    print_table(rows_for(name, group.figures) + [row("Eliminations", group.eliminations.totals)])
+    print_pairs("Eliminated", group.eliminations.pairs)
+    print_pairs("Sent", group.sent)
+    print_pairs("Received", group.received)
+    for exception in group.exceptions { print_exception(exception) }
   }
 
-  for exception in report.exceptions { print_exception(exception) }
+  Console.print("")
+  print_table([row("Town eliminations", statement.town_eliminations.totals)])
+  print_pairs("Eliminated", statement.town_eliminations.pairs)
+}
+
+fn print_table(rows: [List<Text>]) {
+  var table: List<List<Text>> = [
+    ["", "Revenue", "Expenses", "Transfers in", "Transfers out", "Net"],
+  ]
+  table.extend(rows)
+  Console.print(unicode.format_table(table, [:left, :right, :right, :right, :right, :right]))
+}
+
+fn print_pairs(title: Str, pairs: [Pair]) {
+  for pair in pairs {
+    transfer = pair.transfer
+    Console.print("{title}: {transfer.from} to {transfer.to}, {dollars(transfer.cents)}")
+  }
 }
 
 fn rows_for(title: Str, rollup: Rollup) -> List<List<Text>> {
