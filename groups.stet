@@ -1,5 +1,9 @@
 // Groups of funds, and how they nest under the town.
+part proofs/groups_tree
+
 import graph { Graph }
+
+import ./order { distinct }
 
 // A group holds these funds, and those of all the groups beneath it. With no parent, it's directly
 // under the town.
@@ -46,14 +50,54 @@ pub type Hierarchy {
   where parents.size == groups.size,
     ranks.size == groups.size + 1,
     every at, parent in parents { 0 <= parent <= groups.size and ranks[parent] < ranks[at] }
+  // The tree is the one that the groups describe.
+  claim @groups.all_distinct(group => group.name)
+  claim every at, group in @groups {
+    if @parents[at] == @groups.size {
+      group.parent is none
+    } else {
+      group.parent == @groups[@parents[at]].name
+    }
+  }
+  claim every at, group in @groups {
+    every fund in group.funds { @homes.get(fund) == at }
+  }
+  claim every fund, at in @homes { 0 <= at < @groups.size and @groups[at].funds.has(fund) }
 
 // `funds` are those that have items, in order of their first ones.
 pub fn Hierarchy.of(groups: [Group], funds: [Text]) -> Hierarchy fails BadGroups {
+  spec names = groups.map(group => group.name)
+  spec listed = groups.flat_map(group => group.funds)
+
+  claim if succeeds { identical(result.groups, groups) }
+  claim if succeeds {
+    listed.all_distinct(fund => fund) and every fund in funds { listed.has(fund) }
+  }
+
+  claim if fails BadGroups { shared_names, missing_parents, repeated_funds, ungrouped_funds, .. } {
+    shared_names == repeats_in(names)
+      and missing_parents
+        == distinct(groups.filter_map(group => group.parent)).filter(name => not names.has(name))
+      and repeated_funds == repeats_in(listed)
+      and ungrouped_funds == funds.filter(fund => not listed.has(fund))
+  }
+
   var places = Map<Text, Place>(), homes = Map<Text, Place>()
   for at, group in groups {
+    invariant every done in groups[..at] { places.has(done.name) }
+    invariant every name, place in places { 0 <= place < at and groups[place].name == name }
+    invariant every done in groups[..at] {
+      every fund in done.funds { homes.has(fund) }
+    }
+
+    invariant every fund, place in homes { 0 <= place < at and groups[place].funds.has(fund) }
+
     places[group.name] = at
     for fund in group.funds { homes[fund] = at }
   }
+
+  prove every name: Text { places.has(name) == names.has(name) }
+  prove every fund: Text { homes.has(fund) == listed.has(fund) }
 
   // A group whose parent is missing goes under the town, so that cycles can still be looked for.
   town = groups.size
@@ -69,7 +113,7 @@ pub fn Hierarchy.of(groups: [Group], funds: [Text]) -> Hierarchy fails BadGroups
   shared_names = repeated(groups.map(group => group.name))
   mistakes = BadGroups {
     shared_names,
-    missing_parents: Set.of(groups.filter_map(group => group.parent))
+    missing_parents: tally(groups.filter_map(group => group.parent))
       .keys()
       .filter(name => not places.has(name)),
     own_ancestors: if shared_names.is_empty() {
@@ -82,6 +126,7 @@ pub fn Hierarchy.of(groups: [Group], funds: [Text]) -> Hierarchy fails BadGroups
   }
 
   if mistakes != (BadGroups {}) { fail mistakes }
+  proof funds_have_one_group(groups)
   Hierarchy { groups, parents, homes, ranks: components.labels }
 }
 
@@ -124,7 +169,28 @@ pub fn Hierarchy.holders_of_either(self, fund: Str, other_fund: Str) -> List<Pla
 
 // The names that occur more than once, in order of their first appearances.
 fn repeated(names: [Text]) -> List<Text> {
-  var counts = Map<Text, Int>()
-  for name in names { counts.increment(name) }
+  claim result == repeats_in(names)
+  claim result.is_empty() == names.all_distinct(name => name)
+
+  counts = tally(names)
   counts.keys().filter(name => counts[name] > 1)
+}
+
+fn tally(names: [Text]) -> Map<Text, Int> {
+  claim result.keys() == distinct(names)
+  claim every name, count in result { count == names.count_of(name) }
+
+  var counts = Map<Text, Int>()
+  for at, name in names {
+    invariant counts.keys() == distinct(names[..at])
+    invariant every done, count in counts { count == names[..at].count_of(done) }
+
+    counts.increment(name)
+  }
+
+  counts
+}
+
+spec fn repeats_in(names: [Text]) -> [Text] {
+  distinct(names).filter(name => names.count_of(name) > 1)
 }
