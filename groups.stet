@@ -133,12 +133,31 @@ pub fn Hierarchy.of(groups: [Group], funds: [Text]) -> Hierarchy fails BadGroups
 pub fn Hierarchy.town(self) -> Place { @groups.size }
 
 // A transfer may name a fund that has no items and is in no group. Only the town holds that one.
-fn Hierarchy.home_of(self, fund: Str) -> Place { @homes.get(fund) else @town() }
+pub fn Hierarchy.home_of(self, fund: Str) -> Place {
+  claim 0 <= result <= @groups.size
+  claim every at, group in @groups { (result == at) == group.funds.has(fund) }
+
+  @homes.get(fund) else @town()
+}
 
 // The lowest group that holds both funds, or else the town.
 pub fn Hierarchy.lowest_over(self, fund: Str, other_fund: Str) -> Place {
+  claim never panics
+  claim terminates
+  claim 0 <= result <= @groups.size
+  claim every place: Place {
+    @is_within(result, place) == (@holds(place, fund) and @holds(place, other_fund))
+  }
+
   var a = @home_of(fund), b = @home_of(other_fund)
   while a != b {
+    decreases Int(@ranks[a]) + @ranks[b]
+    invariant 0 <= a <= @groups.size and 0 <= b <= @groups.size
+    invariant every place: Place {
+      (@is_within(a, place) and @is_within(b, place))
+        == (@holds(place, fund) and @holds(place, other_fund))
+    }
+
     if a == @town() or b == @town() { return @town() }
     if @ranks[a] > @ranks[b] { a = @parents[a] } else { b = @parents[b] }
   }
@@ -148,8 +167,26 @@ pub fn Hierarchy.lowest_over(self, fund: Str, other_fund: Str) -> Place {
 
 // The groups that hold the fund and are beneath `top`, which has to hold it too.
 pub fn Hierarchy.holders_below(self, top: Place, fund: Str) -> List<Place> {
+  proved require @holds(top, fund)
+  claim never panics
+  claim terminates
+  claim result.size <= u32.max_value()
+  claim result.all_distinct(place => place)
+  claim every place: Place {
+    result.has(place) == (@holds(place, fund) and not @is_within(top, place))
+  }
+
   var holders = List<Place>(), at = @home_of(fund)
   while at != top {
+    decreases @ranks[at]
+    invariant 0 <= at <= @groups.size and holders.size + @ranks[at] <= u32.max_value()
+    invariant @is_within(at, top) and @holds(at, fund)
+    invariant holders.all_distinct(place => place)
+    invariant every place: Place {
+      holders.has(place) == (@holds(place, fund) and not @is_within(at, place))
+    }
+
+    proof within_is_transitive(self, @home_of(fund), at)
     holders.push(at)
     at = @parents[at]
   }
@@ -159,11 +196,21 @@ pub fn Hierarchy.holders_below(self, top: Place, fund: Str) -> List<Place> {
 
 // The groups that hold the fund, and not the other one.
 pub fn Hierarchy.holders_without(self, fund: Str, other_fund: Str) -> List<Place> {
+  claim result.all_distinct(place => place)
+  claim every place: Place {
+    result.has(place) == (@holds(place, fund) and not @holds(place, other_fund))
+  }
+
   @holders_below(@lowest_over(fund, other_fund), fund)
 }
 
 // The groups that hold one of the funds or both, each once.
 pub fn Hierarchy.holders_of_either(self, fund: Str, other_fund: Str) -> List<Place> {
+  claim result.all_distinct(place => place)
+  claim every place: Place {
+    result.has(place) == (place != @town() and (@holds(place, fund) or @holds(place, other_fund)))
+  }
+
   @holders_below(@town(), fund) + @holders_without(other_fund, fund)
 }
 
@@ -193,4 +240,21 @@ fn tally(names: [Text]) -> Map<Text, Int> {
 
 spec fn repeats_in(names: [Text]) -> [Text] {
   distinct(names).filter(name => names.count_of(name) > 1)
+}
+
+// A group holds its own funds and those of all the groups beneath it, and the town holds them all.
+pub spec fn Hierarchy.holds(self, place: Place, fund: Str) -> Bool {
+  @is_within(@home_of(fund), place)
+}
+
+// `inner` is `outer`, or is beneath it.
+pub spec fn Hierarchy.is_within(self, inner: Place, outer: Place) -> Bool {
+  claim if result and inner != outer {
+    0 <= outer <= @groups.size and @ranks[outer] < @ranks[inner]
+  }
+
+  claim if 0 <= inner <= @groups.size and outer == @groups.size { result }
+  decreases if 0 <= inner <= @groups.size { Int(@ranks[inner]) } else { 0 }
+
+  inner == outer or (0 <= inner < @groups.size and @is_within(@parents[inner], outer))
 }

@@ -1,10 +1,12 @@
 // A combining statement, which shows a report by groups of funds.
+part proofs/statement_sums
+
 import ./exceptions { Exception }
 import ./groups { Hierarchy, Place }
-import ./lines { Lines }
+import ./lines { Line, Lines }
 import ./report { Report }
 import ./totals { Rollup, Totals }
-import ./transfers { Pair }
+import ./transfers { Pair, is_paired }
 
 pub data Statement {
   groups: Map<Text, GroupStatement>,  // Every group, in the order given.
@@ -26,68 +28,211 @@ pub data Eliminations { pairs: List<Pair>, totals: Totals }
 // Each line and pair is handed to just the groups that show it, so the work grows with the size of
 // the statement, and not with the groups times the items.
 internal fn Statement.of(report: Report, hierarchy: Hierarchy) -> Statement {
-  town = hierarchy.town()
+  claim result.is_of(report, hierarchy)
+
   lines = lines_by_group(report, hierarchy)
-  eliminated = distribute(report.eliminated, town + 1, pair => [eliminator_of(pair, hierarchy)])
-  sent = distribute(report.eliminated, town, pair => {
-    hierarchy.holders_without(pair.transfer.from, pair.transfer.to)
-  })
-
-  received = distribute(report.eliminated, town, pair => {
-    hierarchy.holders_without(pair.transfer.to, pair.transfer.from)
-  })
-
-  exceptions = distribute(report.exceptions, town, exception => {
-    hierarchy.holders_of_either(exception.from, exception.to)
-  })
+  eliminations = eliminations_by_place(report, hierarchy)
+  sent = sent_by_group(report, hierarchy)
+  received = received_by_group(report, hierarchy)
+  exceptions = exceptions_by_group(report, hierarchy)
 
   var groups = Map<Text, GroupStatement>()
   for at, group_lines in take lines {
+    invariant groups.size == at
+    invariant every done in 0..at {
+      groups.key_at(done) == hierarchy.groups[done].name
+        and groups.value_at(done).is_of(report, hierarchy, done)
+    }
+
     groups[hierarchy.groups[at].name] = GroupStatement {
       figures: Rollup.of(group_lines),
-      eliminations: Eliminations.of(eliminated[at]),
+      eliminations: eliminations[at],
       sent: sent[at],
       received: received[at],
       exceptions: exceptions[at],
     }
   }
 
-  Statement { groups, town_eliminations: Eliminations.of(eliminated[town]) }
+  Statement { groups, town_eliminations: eliminations[hierarchy.town()] }
+}
+
+fn eliminations_by_place(report: Report, hierarchy: Hierarchy) -> List<Eliminations> {
+  claim result.size == hierarchy.town() + 1
+  claim every at, eliminations in result { eliminations.is_of(report, hierarchy, at) }
+
+  lists =
+    distribute(report.eliminated, hierarchy.town() + 1, pair => [eliminator_of(pair, hierarchy)])
+  prove every at, pairs in lists {
+    identical(pairs, report.eliminated.filter(pair => is_lowest_for(hierarchy, at, pair)))
+  }
+
+  prove every pairs in lists {
+    Eliminations.of(pairs).totals.adds_up(lines_of(pairs, report.lines))
+  } by {
+    totals_are_of_both_sides(Eliminations.of(pairs), report.lines)
+  }
+
+  lists.map(pairs => Eliminations.of(pairs))
+}
+
+fn sent_by_group(report: Report, hierarchy: Hierarchy) -> List<List<Pair>> {
+  claim result.size == hierarchy.groups.size
+  claim every at, pairs in result { identical(pairs, sent_from(report, hierarchy, at)) }
+
+  distribute(report.eliminated, hierarchy.groups.size, pair => {
+    hierarchy.holders_without(pair.transfer.from, pair.transfer.to)
+  })
+}
+
+fn received_by_group(report: Report, hierarchy: Hierarchy) -> List<List<Pair>> {
+  claim result.size == hierarchy.groups.size
+  claim every at, pairs in result { identical(pairs, received_by(report, hierarchy, at)) }
+
+  distribute(report.eliminated, hierarchy.groups.size, pair => {
+    hierarchy.holders_without(pair.transfer.to, pair.transfer.from)
+  })
+}
+
+fn exceptions_by_group(report: Report, hierarchy: Hierarchy) -> List<List<Exception>> {
+  claim result.size == hierarchy.groups.size
+  claim every at, exceptions in result {
+    identical(exceptions, exceptions_of(report, hierarchy, at))
+  }
+
+  distribute(report.exceptions, hierarchy.groups.size, exception => {
+    hierarchy.holders_of_either(exception.from, exception.to)
+  })
 }
 
 fn eliminator_of(pair: Pair, hierarchy: Hierarchy) -> Place {
+  claim 0 <= result <= hierarchy.town()
+  claim every place: Place {
+    hierarchy.is_within(result, place) == holds_both(hierarchy, place, pair)
+  }
+
+  claim every place: Place { (result == place) == is_lowest_for(hierarchy, place, pair) }
+
   hierarchy.lowest_over(pair.transfer.from, pair.transfer.to)
 }
 
 // A line is in each group that holds its fund, up to the place that eliminates it.
 fn lines_by_group(report: Report, hierarchy: Hierarchy) -> List<Lines> {
-  var eliminators = Map<Int, Place>()
-  for pair in report.eliminated {
-    eliminator = eliminator_of(pair, hierarchy)
-    eliminators[pair.out_position] = eliminator
-    eliminators[pair.in_position] = eliminator
+  claim result.size == hierarchy.groups.size
+  claim every at, group_lines in result {
+    identical(
+      group_lines.entry_list(),
+      report.lines.entry_list().filter(entry => is_shown_in(report, hierarchy, at, entry)),
+    )
   }
 
+  eliminators = eliminators_by_position(report, hierarchy)
   var lines = List.filled(hierarchy.groups.size, Lines())
-  for position, line in report.lines {
+  for index in 0..report.lines.size {
+    invariant lines.size == hierarchy.groups.size
+    invariant every at, group_lines in lines {
+      identical(
+        group_lines.entry_list(),
+        report.lines.entry_list()[..index]
+          .filter(entry => is_shown_in(report, hierarchy, at, entry)),
+      )
+    }
+
+    position = report.lines.key_at(index)
+    line = report.lines.value_at(index)
     top = eliminators.get(position) else hierarchy.town()
-    for at in hierarchy.holders_below(top, line.item.fund) { lines[at][position] = line }
+    holders = hierarchy.holders_below(top, line.item.fund)
+    spec before = lines
+    prove every at in 0..lines.size {
+      holders.has(at) == is_shown_in(report, hierarchy, at, report.lines.entry_list()[index])
+    }
+
+    prove every group_lines in lines { not group_lines.has(position) }
+    for step, at in holders {
+      invariant lines.size == before.size
+      invariant every place, group_lines in lines {
+        if holders[..step].has(place) {
+          identical(
+            group_lines.entry_list(),
+            before[place].entry_list() + [report.lines.entry_list()[index]],
+          )
+        } else {
+          identical(group_lines, before[place])
+        }
+      }
+
+      lines[at][position] = line
+    }
   }
 
   lines
 }
 
+fn eliminators_by_position(report: Report, hierarchy: Hierarchy) -> Map<Int, Place> {
+  claim every position, place in result {
+    0 <= place <= hierarchy.town()
+      and report.lines.has(position)
+      and hierarchy.holds(place, report.lines[position].item.fund)
+  }
+
+  claim every position: Int {
+    every at in 0..hierarchy.groups.size {
+      is_paired(pairs_inside(report, hierarchy, at), position)
+        == (result.get(position) is some(place) and hierarchy.is_within(place, at))
+    }
+  }
+
+  var eliminators = Map<Int, Place>()
+  for at, pair in report.eliminated {
+    invariant every position, _ in eliminators { is_paired(report.eliminated[..at], position) }
+    invariant every done in report.eliminated[..at] {
+      eliminators.get(done.out_position) == eliminator_of(done, hierarchy)
+        and eliminators.get(done.in_position) == eliminator_of(done, hierarchy)
+    }
+
+    eliminator = eliminator_of(pair, hierarchy)
+    eliminators[pair.out_position] = eliminator
+    eliminators[pair.in_position] = eliminator
+  }
+
+  eliminators
+}
+
 // Makes a list for each of `count` places, and adds each item, in order, to those of its places.
 fn distribute<T: Copy>(items: [T], count: Size, places_of: fn(T) -> List<Place>) -> List<List<T>> {
+  proved require every item in items { places_of(item).all_distinct(at => at) }
+  claim result.size == count
+  claim every at, list in result {
+    identical(list, items.filter(item => places_of(item).has(at)))
+  }
+
   var lists = List.filled(count, List<T>())
-  for item in items {
-    for at in places_of(item) { lists[at].push(item) }
+  for index, item in items {
+    invariant lists.size == count
+    invariant every at, list in lists {
+      identical(list, items[..index].filter(done => places_of(done).has(at)))
+    }
+
+    spec before = lists
+    places = places_of(item)
+    for step, at in places {
+      invariant lists.size == count
+      invariant every place, list in lists {
+        identical(
+          list,
+          if places[..step].has(place) { before[place] + [item] } else { before[place] },
+        )
+      }
+
+      lists[at].push(item)
+    }
   }
 
   lists
 }
 
 fn Eliminations.of(pairs: [Pair]) -> Eliminations {
+  claim identical(result.pairs, pairs) and result.is_sum_of_pairs()
+
   cents = pairs.sum(pair => i128(pair.transfer.cents))
   totals = Totals {
     revenue: 0,
@@ -99,4 +244,102 @@ fn Eliminations.of(pairs: [Pair]) -> Eliminations {
   }
 
   Eliminations { pairs, totals }
+}
+
+// What it means for a statement to be right.
+
+internal spec fn Statement.is_of(self, report: Report, hierarchy: Hierarchy) -> Bool {
+  @groups.size == hierarchy.groups.size
+    and (every at, group in hierarchy.groups {
+      @groups.key_at(at) == group.name and @groups.value_at(at).is_of(report, hierarchy, at)
+    })
+    and @town_eliminations.is_of(report, hierarchy, hierarchy.town())
+}
+
+internal spec fn GroupStatement.is_of(
+  self,
+  report: Report,
+  hierarchy: Hierarchy,
+  at: Place,
+) -> Bool {
+  identical(
+    @figures.lines.entry_list(),
+    report.lines.entry_list().filter(entry => is_shown_in(report, hierarchy, at, entry)),
+  )
+    and @figures.adds_up(@figures.lines.values())
+    and @figures.has_headings_of(@figures.lines.values())
+    and @eliminations.is_of(report, hierarchy, at)
+    and identical(@sent, sent_from(report, hierarchy, at))
+    and identical(@received, received_by(report, hierarchy, at))
+    and identical(@exceptions, exceptions_of(report, hierarchy, at))
+}
+
+internal spec fn sent_from(report: Report, hierarchy: Hierarchy, at: Place) -> [Pair] {
+  report.eliminated.filter(pair => {
+    hierarchy.holds(at, pair.transfer.from) and not hierarchy.holds(at, pair.transfer.to)
+  })
+}
+
+internal spec fn received_by(report: Report, hierarchy: Hierarchy, at: Place) -> [Pair] {
+  report.eliminated.filter(pair => {
+    hierarchy.holds(at, pair.transfer.to) and not hierarchy.holds(at, pair.transfer.from)
+  })
+}
+
+internal spec fn exceptions_of(report: Report, hierarchy: Hierarchy, at: Place) -> [Exception] {
+  report.exceptions.filter(exception => {
+    hierarchy.holds(at, exception.from) or hierarchy.holds(at, exception.to)
+  })
+}
+
+spec fn Eliminations.is_sum_of_pairs(self) -> Bool {
+  cents = @pairs.sum(pair => pair.transfer.cents)
+  @totals.transfers_in == cents
+    and @totals.transfers_out == cents
+    and @totals.total == 2 * cents
+    and @totals.revenue == 0
+    and @totals.expenses == 0
+    and @totals.net == 0
+}
+
+internal spec fn Eliminations.is_of(self, report: Report, hierarchy: Hierarchy, at: Place) -> Bool {
+  identical(@pairs, report.eliminated.filter(pair => is_lowest_for(hierarchy, at, pair)))
+    and @totals.adds_up(lines_of(@pairs, report.lines))
+}
+
+internal spec fn lines_of(pairs: [Pair], lines: Lines) -> [Line] {
+  pairs.flat_map(pair => {
+    if lines.get(pair.out_position) is some(sent)
+        and lines.get(pair.in_position) is some(received) {
+      [sent, received]
+    } else {
+      []
+    }
+  })
+}
+
+// The place holds the line's fund, and the line isn't in a pair whose two funds it holds.
+internal spec fn is_shown_in(
+  report: Report,
+  hierarchy: Hierarchy,
+  at: Place,
+  entry: MapEntry<Int, Line>,
+) -> Bool {
+  hierarchy.holds(at, entry.value.item.fund)
+    and not is_paired(pairs_inside(report, hierarchy, at), entry.key)
+}
+
+internal spec fn pairs_inside(report: Report, hierarchy: Hierarchy, at: Place) -> [Pair] {
+  report.eliminated.filter(pair => holds_both(hierarchy, at, pair))
+}
+
+internal spec fn holds_both(hierarchy: Hierarchy, at: Place, pair: Pair) -> Bool {
+  hierarchy.holds(at, pair.transfer.from) and hierarchy.holds(at, pair.transfer.to)
+}
+
+// The place holds both of the pair's funds, and no group beneath it does.
+internal spec fn is_lowest_for(hierarchy: Hierarchy, at: Place, pair: Pair) -> Bool {
+  holds_both(hierarchy, at, pair) and every lower in 0..hierarchy.groups.size {
+    lower == at or not hierarchy.is_within(lower, at) or not holds_both(hierarchy, lower, pair)
+  }
 }

@@ -25,3 +25,10 @@ proof fn parts_are_distinct(a: [Text], b: [Text]) {
   prove every i, name in a { (a + b)[i] == name }
   prove every i, name in b { (a + b)[a.size + i] == name }
 }
+
+pub proof fn within_is_transitive(hierarchy: Hierarchy, inner: Place, middle: Place) {
+  require hierarchy.is_within(inner, middle)
+  claim every outer: Place {
+    if hierarchy.is_within(middle, outer) { hierarchy.is_within(inner, outer) }
+  }
+}
