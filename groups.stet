@@ -258,3 +258,7 @@ pub spec fn Hierarchy.is_within(self, inner: Place, outer: Place) -> Bool {
 
   inner == outer or (0 <= inner < @groups.size and @is_within(@parents[inner], outer))
 }
+
+pub spec fn Hierarchy.is_directly_under(self, inner: Place, outer: Place) -> Bool {
+  0 <= inner < @groups.size and @parents[inner] == outer
+}

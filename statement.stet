@@ -2,11 +2,14 @@
 part proofs/statement_sums
 
 import ./exceptions { Exception }
-import ./groups { Hierarchy, Place }
+import ./groups { Hierarchy, Place, amounts_come_up }
 import ./lines { Line, Lines }
-import ./report { Report }
+import ./report {
+  Figure, Report, figure_in, figure_is_sum, key_counts_once, pairs_come_off, share_of, taken_by,
+  unpaired_sum,
+}
 import ./totals { Rollup, Totals }
-import ./transfers { Pair, is_paired }
+import ./transfers { Pair, is_paired, share_no_line }
 
 pub data Statement {
   groups: Map<Text, GroupStatement>,  // Every group, in the order given.
@@ -28,7 +31,11 @@ pub data Eliminations { pairs: List<Pair>, totals: Totals }
 // Each line and pair is handed to just the groups that show it, so the work grows with the size of
 // the statement, and not with the groups times the items.
 internal fn Statement.of(report: Report, hierarchy: Hierarchy) -> Statement {
+  proved require every name, _ in report.funds { hierarchy.home_of(name) != hierarchy.town() }
   claim result.is_of(report, hierarchy)
+  claim every figure: Figure { result.ties_out(report, hierarchy, figure) } by {
+    figure_ties_out(result, report, hierarchy, figure)
+  }
 
   lines = lines_by_group(report, hierarchy)
   eliminations = eliminations_by_place(report, hierarchy)
@@ -105,6 +112,8 @@ fn exceptions_by_group(report: Report, hierarchy: Hierarchy) -> List<List<Except
 }
 
 fn eliminator_of(pair: Pair, hierarchy: Hierarchy) -> Place {
+  claim never panics
+  claim terminates
   claim 0 <= result <= hierarchy.town()
   claim every place: Place {
     hierarchy.is_within(result, place) == holds_both(hierarchy, place, pair)
@@ -342,4 +351,44 @@ internal spec fn is_lowest_for(hierarchy: Hierarchy, at: Place, pair: Pair) -> B
   holds_both(hierarchy, at, pair) and every lower in 0..hierarchy.groups.size {
     lower == at or not hierarchy.is_within(lower, at) or not holds_both(hierarchy, lower, pair)
   }
+}
+
+// A group's own funds plus the groups directly beneath it, less its eliminations, equal the group.
+// The top groups, less the town's eliminations, equal the consolidated figures.
+internal spec fn Statement.ties_out(
+  self,
+  report: Report,
+  hierarchy: Hierarchy,
+  figure: Figure,
+) -> Bool {
+  @groups.size == hierarchy.groups.size
+    and (every at, group in hierarchy.groups {
+      figure_in(@groups.value_at(at).figures.totals, figure)
+        == sum_of_funds(report, figure, name => group.funds.has(name))
+          + @sum_directly_under(hierarchy, at, figure)
+          - figure_in(@groups.value_at(at).eliminations.totals, figure)
+    })
+    and figure_in(report.consolidated.totals, figure)
+      == @sum_directly_under(hierarchy, hierarchy.town(), figure)
+        - figure_in(@town_eliminations.totals, figure)
+}
+
+internal spec fn Statement.sum_directly_under(
+  self,
+  hierarchy: Hierarchy,
+  at: Place,
+  figure: Figure,
+) -> Int {
+  range_list(0, @groups.size).sum(inner => {
+    if 0 <= inner < @groups.size and hierarchy.is_directly_under(inner, at) {
+      figure_in(@groups.value_at(inner).figures.totals, figure)
+    } else {
+      0
+    }
+  })
+}
+
+internal spec fn sum_of_funds(report: Report, figure: Figure, counts: fn(Text) -> Bool) -> Int {
+  report.funds.entry_list()
+    .sum(fund => if counts(fund.key) { figure_in(fund.value.totals, figure) } else { 0 })
 }

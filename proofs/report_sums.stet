@@ -1,9 +1,9 @@
 // Lemmas that relate the consolidated figures to the funds', and each figure to its parts.
 part of report
 
-type Figure = total | revenue | expenses | transfers_in | transfers_out | net
+internal type Figure = total | revenue | expenses | transfers_in | transfers_out | net
 
-spec fn figure_in(totals: Totals, figure: Figure) -> Int {
+internal spec fn figure_in(totals: Totals, figure: Figure) -> Int {
   match figure {
     :total => totals.total
     :revenue => totals.revenue
@@ -15,7 +15,7 @@ spec fn figure_in(totals: Totals, figure: Figure) -> Int {
 }
 
 // What one line adds to a figure.
-spec fn share_of(line: Line, figure: Figure) -> Int {
+internal spec fn share_of(line: Line, figure: Figure) -> Int {
   cents = line.item.cents
   match figure {
     :total => cents
@@ -28,7 +28,7 @@ spec fn share_of(line: Line, figure: Figure) -> Int {
 }
 
 // What eliminating some pairs takes from a figure.
-spec fn taken_by(pairs: [Pair], figure: Figure) -> Int {
+internal spec fn taken_by(pairs: [Pair], figure: Figure) -> Int {
   match figure {
     :total => 2 * pairs.sum(pair => pair.transfer.cents)
     :transfers_in | :transfers_out => pairs.sum(pair => pair.transfer.cents)
@@ -62,7 +62,7 @@ proof fn figure_consolidates(
   figure_is_sum(consolidated.totals, consolidated.lines.values(), figure)
 }
 
-proof fn figure_is_sum(totals: Totals, lines: [Line], figure: Figure) {
+internal proof fn figure_is_sum(totals: Totals, lines: [Line], figure: Figure) {
   require totals.adds_up(lines)
   claim figure_in(totals, figure) == lines.sum(line => share_of(line, figure))
 }
@@ -157,7 +157,7 @@ proof fn groups_add_up<Group: Copy>(
 }
 
 // By induction on the pairs. The last one removes two lines that the others left.
-proof fn pairs_come_off(lines: Lines, pairs: [Pair], figure: Figure) {
+internal proof fn pairs_come_off(lines: Lines, pairs: [Pair], figure: Figure) {
   require share_no_line(pairs), every pair in pairs { pair.is_match_in(lines) }
   claim unpaired_sum(lines, pairs, figure)
     == lines.values().sum(line => share_of(line, figure)) - taken_by(pairs, figure)
@@ -184,12 +184,12 @@ proof fn pairs_come_off(lines: Lines, pairs: [Pair], figure: Figure) {
   }
 }
 
-spec fn unpaired_sum(lines: Lines, pairs: [Pair], figure: Figure) -> Int {
+internal spec fn unpaired_sum(lines: Lines, pairs: [Pair], figure: Figure) -> Int {
   lines.entry_list()
     .sum(entry => if is_paired(pairs, entry.key) { 0 } else { share_of(entry.value, figure) })
 }
 
-proof fn key_counts_once<K: Key + Copy, V: Copy>(map: Map<K, V>, key: K, amount: Int) {
+internal proof fn key_counts_once<K: Key + Copy, V: Copy>(map: Map<K, V>, key: K, amount: Int) {
   require map.has(key)
   claim map.entry_list().sum(entry => if key == entry.key { amount } else { 0 }) == amount
 }
