@@ -56,5 +56,9 @@ pub fn roll_up<E>(items: [LineItem], classify: readonly fn(Str) -> Class? fails 
 
 // Makes a combining statement. Each fund that has items has to be listed in exactly one group.
 pub fn combine(report: Report, groups: [Group]) -> Statement fails BadGroups {
+  claim if Hierarchy.of(groups, report.funds.keys()) returns hierarchy {
+    succeeds and result.is_of(report, hierarchy)
+  }
+
   Statement.of(report, Hierarchy.of(groups, report.funds.keys()))
 }

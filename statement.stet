@@ -37,6 +37,14 @@ internal fn Statement.of(report: Report, hierarchy: Hierarchy) -> Statement {
     figure_ties_out(result, report, hierarchy, figure)
   }
 
+  claim result.eliminates_each_pair_once(report) by {
+    pairs_are_eliminated_once(result, report, hierarchy)
+  }
+
+  claim result.keeps_income_and_spending(report, hierarchy) by {
+    income_and_spending_are_kept(result, report, hierarchy)
+  }
+
   lines = lines_by_group(report, hierarchy)
   eliminations = eliminations_by_place(report, hierarchy)
   sent = sent_by_group(report, hierarchy)
@@ -386,6 +394,30 @@ internal spec fn Statement.sum_directly_under(
       0
     }
   })
+}
+
+// Every matched pair is in the eliminations of exactly one group, or the town, and nothing else is.
+internal spec fn Statement.eliminates_each_pair_once(self, report: Report) -> Bool {
+  every pair: Pair {
+    @groups.values().sum(group => group.eliminations.pairs.count_of(pair))
+        + @town_eliminations.pairs.count_of(pair)
+      == if report.eliminated.has(pair) { 1 } else { 0 }
+  }
+}
+
+// Grouping never makes some funds look richer or poorer.
+internal spec fn Statement.keeps_income_and_spending(
+  self,
+  report: Report,
+  hierarchy: Hierarchy,
+) -> Bool {
+  every at, group in @groups.values() {
+    group.figures.totals.revenue
+        == sum_of_funds(report, :revenue, name => hierarchy.holds(at, name))
+      and group.figures.totals.expenses
+        == sum_of_funds(report, :expenses, name => hierarchy.holds(at, name))
+      and group.figures.totals.net == sum_of_funds(report, :net, name => hierarchy.holds(at, name))
+  }
 }
 
 internal spec fn sum_of_funds(report: Report, figure: Figure, counts: fn(Text) -> Bool) -> Int {

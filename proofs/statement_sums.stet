@@ -340,3 +340,58 @@ proof fn funds_add_up(report: Report, counts: fn(Text) -> Bool, figure: Figure) 
 spec fn counted(line: Line, counts: fn(Text) -> Bool, figure: Figure) -> Int {
   if counts(line.item.fund) { share_of(line, figure) } else { 0 }
 }
+
+proof fn income_and_spending_are_kept(statement: Statement, report: Report, hierarchy: Hierarchy) {
+  require statement.is_of(report, hierarchy)
+  claim statement.keeps_income_and_spending(report, hierarchy)
+
+  prove every at, group in statement.groups.values() {
+    group.figures.totals.revenue == held_sum(report, hierarchy, at, :revenue)
+      and group.figures.totals.expenses == held_sum(report, hierarchy, at, :expenses)
+      and group.figures.totals.net == held_sum(report, hierarchy, at, :net)
+  } by {
+    figure_is_net_of_pairs(group.figures, report, hierarchy, at, :revenue)
+    figure_is_net_of_pairs(group.figures, report, hierarchy, at, :expenses)
+    figure_is_net_of_pairs(group.figures, report, hierarchy, at, :net)
+  }
+}
+
+proof fn pairs_are_eliminated_once(statement: Statement, report: Report, hierarchy: Hierarchy) {
+  require statement.is_of(report, hierarchy)
+  claim statement.eliminates_each_pair_once(report)
+
+  groups = statement.groups.values()
+  prove every pair: Pair {
+    groups.sum(group => group.eliminations.pairs.count_of(pair))
+        + statement.town_eliminations.pairs.count_of(pair)
+      == if report.eliminated.has(pair) { 1 } else { 0 }
+  } by {
+    lowest = eliminator_of(pair, hierarchy)
+    count = if report.eliminated.has(pair) { 1 } else { 0 }
+    prove every at, group in groups {
+      group.eliminations.pairs.count_of(pair) == if at == lowest { count } else { 0 }
+    } by {
+      kept_once(report.eliminated, other => is_lowest_for(hierarchy, at, other), pair)
+    }
+
+    kept_once(report.eliminated, other => is_lowest_for(hierarchy, hierarchy.town(), other), pair)
+    sum_of_one(groups, group => group.eliminations.pairs.count_of(pair), lowest, count)
+  }
+}
+
+proof fn kept_once(pairs: [Pair], keep: fn(Pair) -> Bool, pair: Pair) {
+  require share_no_line(pairs)
+  claim pairs.filter(keep).count_of(pair) == if pairs.has(pair) and keep(pair) { 1 } else { 0 }
+
+  if pairs.size > 0 { kept_once(pairs[..pairs.size - 1], keep, pair) }
+}
+
+proof fn sum_of_one<T: Exact>(items: [T], term: fn(T) -> Int, only: Int, amount: Int) {
+  require every at, item in items {
+    term(item) == if at == only { amount } else { 0 }
+  }
+
+  claim items.sum(term) == if 0 <= only < items.size { amount } else { 0 }
+
+  if items.size > 0 { sum_of_one(items[..items.size - 1], term, only, amount) }
+}
