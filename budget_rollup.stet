@@ -60,5 +60,8 @@ pub fn combine(report: Report, groups: [Group]) -> Statement fails BadGroups {
     succeeds and result.is_of(report, hierarchy)
   }
 
+  claim if succeeds { Hierarchy.of(groups, report.funds.keys()) returns _ }
+  claim if fails BadGroups(mistakes) { mistakes.are_in(groups, report.funds.keys()) }
+
   Statement.of(report, Hierarchy.of(groups, report.funds.keys()))
 }

@@ -74,13 +74,7 @@ pub fn Hierarchy.of(groups: [Group], funds: [Text]) -> Hierarchy fails BadGroups
     listed.all_distinct(fund => fund) and every fund in funds { listed.has(fund) }
   }
 
-  claim if fails BadGroups { shared_names, missing_parents, repeated_funds, ungrouped_funds, .. } {
-    shared_names == repeats_in(names)
-      and missing_parents
-        == distinct(groups.filter_map(group => group.parent)).filter(name => not names.has(name))
-      and repeated_funds == repeats_in(listed)
-      and ungrouped_funds == funds.filter(fund => not listed.has(fund))
-  }
+  claim if fails BadGroups(mistakes) { mistakes.are_in(groups, funds) }
 
   var places = Map<Text, Place>(), homes = Map<Text, Place>()
   for at, group in groups {
@@ -236,6 +230,19 @@ fn tally(names: [Text]) -> Map<Text, Int> {
   }
 
   counts
+}
+
+// There's a mistake, and each kind is listed in full. This leaves out `own_ancestors`, which the
+// graph package finds.
+internal spec fn BadGroups.are_in(self, groups: [Group], funds: [Text]) -> Bool {
+  names = groups.map(group => group.name)
+  parents = groups.filter_map(group => group.parent)
+  listed = groups.flat_map(group => group.funds)
+  self != (BadGroups {})
+    and @shared_names == repeats_in(names)
+    and @missing_parents == distinct(parents).filter(name => not names.has(name))
+    and @repeated_funds == repeats_in(listed)
+    and @ungrouped_funds == funds.filter(fund => not listed.has(fund))
 }
 
 spec fn repeats_in(names: [Text]) -> [Text] {
