@@ -78,7 +78,6 @@ pub fn Hierarchy.of(groups: [Group], funds: [Text]) -> Hierarchy fails BadGroups
 
   var places = Map<Text, Place>(), homes = Map<Text, Place>()
   for at, group in groups {
-    invariant every done in groups[..at] { places.has(done.name) }
     invariant every name, place in places { 0 <= place < at and groups[place].name == name }
     invariant every done in groups[..at] {
       every fund in done.funds { homes.has(fund) }
@@ -146,7 +145,6 @@ pub fn Hierarchy.lowest_over(self, fund: Str, other_fund: Str) -> Place {
   var a = @home_of(fund), b = @home_of(other_fund)
   while a != b {
     decreases Int(@ranks[a]) + @ranks[b]
-    invariant 0 <= a <= @groups.size and 0 <= b <= @groups.size
     invariant every place: Place {
       (@is_within(a, place) and @is_within(b, place))
         == (@holds(place, fund) and @holds(place, other_fund))
@@ -175,7 +173,6 @@ pub fn Hierarchy.holders_below(self, top: Place, fund: Str) -> List<Place> {
     decreases @ranks[at]
     invariant 0 <= at <= @groups.size and holders.size + @ranks[at] <= u32.max_value()
     invariant @is_within(at, top) and @holds(at, fund)
-    invariant holders.all_distinct(place => place)
     invariant every place: Place {
       holders.has(place) == (@holds(place, fund) and not @is_within(at, place))
     }

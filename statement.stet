@@ -5,8 +5,7 @@ import ./exceptions { Exception }
 import ./groups { Hierarchy, Place, amounts_come_up }
 import ./lines { Line, Lines }
 import ./report {
-  Figure, Report, figure_in, figure_is_sum, key_counts_once, pairs_come_off, share_of, taken_by,
-  unpaired_sum,
+  Figure, Report, figure_in, figure_is_sum, pairs_come_off, share_of, taken_by, unpaired_sum,
 }
 import ./totals { Rollup, Totals }
 import ./transfers { Pair, is_paired, share_no_line }
@@ -232,7 +231,6 @@ fn distribute<T: Copy>(items: [T], count: Size, places_of: fn(T) -> List<Place>)
     spec before = lists
     places = places_of(item)
     for step, at in places {
-      invariant lists.size == count
       invariant every place, list in lists {
         identical(
           list,

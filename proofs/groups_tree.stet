@@ -11,19 +11,8 @@ proof fn funds_have_one_group(groups: [Group]) {
 
   if groups.last() is some(last) {
     earlier = groups[..groups.size - 1]
-    listed = earlier.flat_map(group => group.funds)
-    prove groups.flat_map(group => group.funds) == listed + last.funds
-    parts_are_distinct(listed, last.funds)
     funds_have_one_group(earlier)
   }
-}
-
-proof fn parts_are_distinct(a: [Text], b: [Text]) {
-  require (a + b).all_distinct(name => name)
-  claim a.all_distinct(name => name) and every name in b { not a.has(name) }
-
-  prove every i, name in a { (a + b)[i] == name }
-  prove every i, name in b { (a + b)[a.size + i] == name }
 }
 
 pub proof fn within_is_transitive(hierarchy: Hierarchy, inner: Place, middle: Place) {

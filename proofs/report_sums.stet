@@ -189,7 +189,7 @@ internal spec fn unpaired_sum(lines: Lines, pairs: [Pair], figure: Figure) -> In
     .sum(entry => if is_paired(pairs, entry.key) { 0 } else { share_of(entry.value, figure) })
 }
 
-internal proof fn key_counts_once<K: Key + Copy, V: Copy>(map: Map<K, V>, key: K, amount: Int) {
+proof fn key_counts_once<K: Key + Copy, V: Copy>(map: Map<K, V>, key: K, amount: Int) {
   require map.has(key)
   claim map.entry_list().sum(entry => if key == entry.key { amount } else { 0 }) == amount
 }

@@ -318,16 +318,6 @@ proof fn funds_add_up(report: Report, counts: fn(Text) -> Bool, figure: Figure) 
     }
   }
 
-  prove every line in lines {
-    counted(line, counts, figure) == funds.sum(fund => if line.item.fund == fund.key {
-      counted(line, counts, figure)
-    } else {
-      0
-    })
-  } by {
-    key_counts_once(report.funds, line.item.fund, counted(line, counts, figure))
-  }
-
   sum_by_rows_or_columns(
     lines,
     funds,
@@ -374,7 +364,6 @@ proof fn pairs_are_eliminated_once(statement: Statement, report: Report, hierarc
       kept_once(report.eliminated, other => is_lowest_for(hierarchy, at, other), pair)
     }
 
-    kept_once(report.eliminated, other => is_lowest_for(hierarchy, hierarchy.town(), other), pair)
     sum_of_one(groups, group => group.eliminations.pairs.count_of(pair), lowest, count)
   }
 }
