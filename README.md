@@ -64,7 +64,8 @@ statement = combine(report, [
   Group { name: "Governmental", funds: ["General"] },
 ])
 
-// Prints "Special revenue: 290, after eliminating 0" and "Governmental: 1040, after eliminating 300".
+// Prints "Special revenue: 290, after eliminating 0" and
+// "Governmental: 1040, after eliminating 300".
 for name, group in statement.groups {
   eliminated = group.eliminations.totals.total
   Console.print("{name}: {group.figures.totals.total}, after eliminating {eliminated}")
@@ -109,13 +110,24 @@ A classifier may also fail for some codes, and look the rest up in a Map. Then `
 
 With either kind of classifier, no code is asked about twice, nothing is asked after a failure, and each line has the answer that its code was given. Those claims are in lines.stet, and count the calls of its helper `ask`.
 
+These hold for every combining statement. The claims are in statement.stet, groups.stet and budget_rollup.stet.
+- It ties out in all six figures. A group's own funds plus the groups directly beneath it, less its eliminations, equal the group. The top groups, less the town's eliminations, equal the consolidated figures.
+- Every matched pair is in the eliminations of exactly one group, or the town, and nothing else is. That's the lowest one to hold both funds, and the eliminations' totals are those of the pairs' items.
+- A group's revenue, expenses and net each equal the sum of those of the funds that it holds.
+- Every group appears, in your order. Its lines are those of the funds that it holds, less the pairs between them, in the report's order and positions. Its totals, functions and departments are worked out from exactly those lines, and are in order of their first lines.
+- What a group sends and receives, and its exceptions, are exactly those in the table above, in the report's order.
+- Its groups share no name, have no missing parent, list no fund twice and leave out no fund that has items. That none is its own ancestor is checked on every call.
+
+A `BadGroups` from `combine` always names something, and four of its five lists are exact, in content and order. Finding `own_ancestors` is only tested, so it's also only tested that good groups always get a statement.
+
 ## What the compiler checks
 A classifier that edits a variable outside itself, changes your chart through a port or writes a file doesn't compile. test/readonly_classifier.sh tries each of those. A classifier can still log and print, draw random numbers, and read the clock, a setting, a file or a chart that someone else edits. If its answers change between two rollups, so may the reports.
 
 ## What's only tested
 - That `ask`, the one line that calls the classifier, calls it just once, and that nothing else does.
 - Classifiers that use a port, including one whose answers change and one that fails.
-- The wording of `UnknownAccounts`, the demo, and that 200,000 items give the right totals.
-- That the work grows in step with the budget. In each of four shapes, 200,000 items may take at most 8 times as long as 50 budgets of 4,000. Nothing checks the time itself, or the memory.
+- Which groups are their own ancestors, and that `combine` ends without a panic.
+- The wording of `UnknownAccounts` and `BadGroups`, the demo, and that 200,000 items give the right totals, and statements of the right size.
+- That the work grows in step with the budget. In each of four shapes of report and four of groups, up to a chain 100,000 deep, 200,000 items may take at most 8 times as long as 50 budgets of 4,000. Nothing checks the time itself, or the memory.
 
-The tests also compare whole reports with a slow version, on generated budgets and on every list of four transfers of two amounts between two funds.
+The tests also compare whole reports with a slow version, on generated budgets and on every list of four transfers of two amounts between two funds. They compare statements and their failures with one too, on generated groups and on every way to nest four.
