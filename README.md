@@ -85,7 +85,7 @@ A group holds its own funds and those of all the groups beneath it, to any depth
 
 If the groups are bad, `combine` fails with `BadGroups`, which lists every mistake: `shared_names`, `missing_parents`, `own_ancestors` (looked for only if no name is shared), `repeated_funds`, and `ungrouped_funds`, which have items and are in no group.
 
-The work grows in step with the report and the statement, in which each group has its own copy of its lines. With 200,000 items, 40 funds and three levels, a statement takes under a second.
+The work grows in step with the report and the statement, in which each group has its own copy of its lines. With 200,000 items, 40 funds and three levels, a statement takes under a second. If every item is an exception, which the groups on both sides copy, it and the report take about 1 GB.
 
 ## What's proved
 These hold for every report. The claims are in report.stet.
