@@ -2,8 +2,8 @@
 import ./order { distinct, one_more_name }
 
 // One line of a budget. Income and spending are both positive, and a negative amount is a refund or
-// a reversal.
-pub data LineItem { fund: Text, account: Text, cents: Int }
+// a reversal. `reference` is its journal reference, or empty if it has none.
+pub data LineItem { fund: Text, account: Text, cents: Int, reference: Text = "" }
 
 // A transfer names the other fund: the one that the money goes to, or comes from.
 pub type Kind = revenue | expense | transfer_out(Text) | transfer_in(Text)
