@@ -8,7 +8,8 @@ import ./lines { Line, Lines, are_numbered }
 import ./order { distinct }
 import ./totals { FunctionRollup, Rollup, Totals, roll_up_funds }
 import ./transfers {
-  Pair, are_earliest_first, are_matched, eliminate, is_paired, pair_up, share_no_line,
+  Pair, are_earliest_first, are_first_choices, are_listed_in_order, are_matched, eliminate,
+  is_paired, pair_up, share_no_line,
 }
 
 pub type Report {
@@ -58,8 +59,13 @@ pub type Report {
   )
   claim @consolidated.adds_up(@consolidated.lines.values())
 
-  // Among equal transfers, the earliest are paired. `roll_up` claims that its lines are numbered.
-  claim if are_numbered(@lines) { are_earliest_first(@eliminated, @lines) }
+  // Among equal transfers, those that share a reference are paired first, and then the earliest.
+  // `roll_up` claims that its lines are numbered.
+  claim are_listed_in_order(@eliminated)
+  claim if are_numbered(@lines) { are_first_choices(@eliminated, @lines) }
+  claim if are_numbered(@lines) and every _, line in @lines { line.item.reference == "" } {
+    are_earliest_first(@eliminated, @lines)
+  }
 
   // The consolidated total is the funds' totals, less each matched transfer once from each side.
   claim @consolidated.totals.total

@@ -18,7 +18,8 @@ fn received_by(line: Line) -> Transfer? {
   Transfer { from, to: line.item.fund, cents: line.item.cents }
 }
 
-// Gives each transfer out, in order, the earliest matching transfer in that's still free.
+// Pairs the matching sides that share a reference, and then whichever others match. A reference
+// only chooses among sides that match, since eliminating any others would hide a mistake.
 pub fn pair_up(lines: Lines) -> List<Pair> {
   claim every pair in result { pair.is_match_in(lines) }
   claim share_no_line(result)
@@ -30,64 +31,113 @@ pub fn pair_up(lines: Lines) -> List<Pair> {
     }
   }
 
-  claim if are_numbered(lines) { are_earliest_first(result, lines) }
+  claim are_listed_in_order(result)
+  claim if are_numbered(lines) { are_first_choices(result, lines) }
 
-  var free = transfers_in(lines), pairs = List<Pair>()
+  by_reference = pair_within_batches(lines, (_, line) => reference_of(line))
+  paired = positions_in(by_reference)
+  by_order = pair_within_batches(lines, (position, _) => {
+    if paired.has(position) { none } else { "" }
+  })
+
+  var pairs = by_reference + by_order
+  pairs.sort_by_int(pair => pair.out_position)
+  pairs
+}
+
+fn reference_of(line: Line) -> Text? {
+  if line.item.reference.is_empty() { none } else { line.item.reference }
+}
+
+// The positions of free transfers in, earliest first, under their transfer and their batch.
+type Queues = Map<(Transfer, Text), Deque<Int>>
+
+// Gives each transfer out, in order, the earliest matching transfer in of its batch that's still
+// free. `batch_of` names the batch of the line at a position, or gives none to leave it out.
+fn pair_within_batches(lines: Lines, batch_of: fn(Int, Line) -> Text?) -> List<Pair> {
+  claim every pair in result {
+    pair.is_match_in(lines) and pair.is_in_a_batch(lines, batch_of)
+  }
+
+  claim share_no_line(result)
+  claim every out_position, sent in lines {
+    every in_position, received in lines {
+      if are_matched(sent, received)
+          and batch_of(out_position, sent) is some(batch)
+          and batch_of(in_position, received) == batch {
+        any pair in result {
+          (pair.out_position == out_position or pair.in_position == in_position)
+            and if are_numbered(lines) { pair.is_as_early_as(out_position, in_position) }
+        }
+      }
+    }
+  }
+
+  var free = transfers_in(lines, batch_of), pairs = List<Pair>()
   for out_position, line in lines {
     invariant every pair in pairs { pair.is_match_in(lines) and not _rest.has(pair.out_position) }
+    invariant every pair in pairs { pair.is_in_a_batch(lines, batch_of) }
     invariant share_no_line(pairs)
-    invariant are_queued(free, lines)
+    invariant are_queued(free, lines, batch_of)
     invariant every _, queue in free {
       every position in queue.items() { not is_paired(pairs, position) }
     }
 
     invariant every position, other in lines {
-      if received_by(other) is some(key) {
-        is_paired(pairs, position) or (free.has(key) and free[key].items().has(position))
+      if received_by(other) is some(transfer) and batch_of(position, other) is some(batch) {
+        is_paired(pairs, position)
+          or (free.has((transfer, batch)) and free[(transfer, batch)].items().has(position))
       }
     }
 
-    invariant every position, other in lines {
-      if not _rest.has(position) and sent_by(other) is some(key) {
-        is_paired(pairs, position) or not free.has(key) or free[key].items().size == 0
+    invariant every done, sent in lines {
+      every position, received in lines {
+        if not _rest.has(done)
+            and are_matched(sent, received)
+            and batch_of(done, sent) is some(batch)
+            and batch_of(position, received) == batch {
+          any pair in pairs {
+            (pair.out_position == done or pair.in_position == position)
+              and if are_numbered(lines) { pair.is_as_early_as(done, position) }
+          }
+        }
       }
     }
 
     invariant if are_numbered(lines) { are_in_order(free) }
-    invariant if are_numbered(lines) { are_earliest_first(pairs, lines) }
 
+    batch = batch_of(out_position, line) else continue
     transfer = sent_by(line) else continue
-    edit queue = free.get(transfer) else continue
+    edit queue = free.get((transfer, batch)) else continue
     in_position = queue.pop_front() else continue
-    prove if are_numbered(lines) {
-      Pair { transfer, out_position, in_position }.is_next_after(pairs, lines)
-    }
-
     pairs.push(Pair { transfer, out_position, in_position })
   }
 
   pairs
 }
 
-// The positions of the transfers in, earliest first, under the transfer that they describe.
-fn transfers_in(lines: Lines) -> Map<Transfer, Deque<Int>> {
-  claim are_queued(result, lines)
+fn transfers_in(lines: Lines, batch_of: fn(Int, Line) -> Text?) -> Queues {
+  claim are_queued(result, lines, batch_of)
   claim every position, line in lines {
-    if received_by(line) is some(key) { result.has(key) and result[key].items().has(position) }
+    if received_by(line) is some(transfer) and batch_of(position, line) is some(batch) {
+      result.has((transfer, batch)) and result[(transfer, batch)].items().has(position)
+    }
   }
 
   claim if are_numbered(lines) { are_in_order(result) }
 
-  var queues = Map<Transfer, Deque<Int>>()
+  var queues = Queues()
   for position, line in lines {
-    invariant are_queued(queues, lines)
+    invariant are_queued(queues, lines, batch_of)
     invariant every _, queue in queues {
       every queued in queue.items() { not _rest.has(queued) }
     }
 
     invariant every done, other in lines {
-      if not _rest.has(done) and received_by(other) is some(key) {
-        queues.has(key) and queues[key].items().has(done)
+      if not _rest.has(done)
+          and received_by(other) is some(transfer)
+          and batch_of(done, other) is some(batch) {
+        queues.has((transfer, batch)) and queues[(transfer, batch)].items().has(done)
       }
     }
 
@@ -98,8 +148,9 @@ fn transfers_in(lines: Lines) -> Map<Transfer, Deque<Int>> {
       }
     }
 
+    batch = batch_of(position, line) else continue
     transfer = received_by(line) else continue
-    queues.get_or_insert(transfer, Deque()).push_back(position)
+    queues.get_or_insert((transfer, batch), Deque()).push_back(position)
   }
 
   queues
@@ -112,6 +163,13 @@ pub fn eliminate(lines: Lines, pairs: [Pair]) -> Lines {
     lines.entry_list().filter(entry => not is_paired(pairs, entry.key)),
   )
 
+  paired = positions_in(pairs)
+  lines.filter((position, _) => not paired.has(position))
+}
+
+fn positions_in(pairs: [Pair]) -> Set<Int> {
+  claim every position: Int { result.has(position) == is_paired(pairs, position) }
+
   var paired = Set<Int>()
   for at, pair in pairs {
     invariant every position: Int { paired.has(position) == is_paired(pairs[..at], position) }
@@ -120,7 +178,7 @@ pub fn eliminate(lines: Lines, pairs: [Pair]) -> Lines {
     paired.add(pair.in_position)
   }
 
-  lines.filter((position, _) => not paired.has(position))
+  paired
 }
 
 // The spec's rule: a transfer out and a transfer in name each other's funds, with equal amounts.
@@ -157,7 +215,49 @@ pub spec fn share_no_line(pairs: [Pair]) -> Bool {
   }
 }
 
-// This settles which of several equal transfers are paired, and the order of the pairs.
+pub spec fn are_listed_in_order(pairs: [Pair]) -> Bool {
+  every i in 0..pairs.size {
+    every j in 0..i { pairs[j].out_position < pairs[i].out_position }
+  }
+}
+
+pub spec fn share_a_reference(sent: Line, received: Line) -> Bool {
+  sent.item.reference != "" and sent.item.reference == received.item.reference
+}
+
+pub spec fn Pair.is_by_reference(self, lines: Lines) -> Bool {
+  lines.get(@out_position) is some(sent)
+    and lines.get(@in_position) is some(received)
+    and share_a_reference(sent, received)
+}
+
+// This settles which of several equal transfers are paired. Two sides that match are a pair, unless
+// one of them is in a better pair. One with a shared reference is better than one without, and
+// otherwise the one whose other side is earlier is better.
+pub spec fn are_first_choices(pairs: [Pair], lines: Lines) -> Bool {
+  every out_position, sent in lines {
+    every in_position, received in lines {
+      if are_matched(sent, received) {
+        any pair in pairs {
+          if pair.is_by_reference(lines) == share_a_reference(sent, received) {
+            pair.is_as_early_as(out_position, in_position)
+          } else {
+            pair.is_by_reference(lines)
+              and (pair.out_position == out_position or pair.in_position == in_position)
+          }
+        }
+      }
+    }
+  }
+}
+
+// The pair has one of these two sides, and its other side is no later than the other of them.
+pub spec fn Pair.is_as_early_as(self, out_position: Int, in_position: Int) -> Bool {
+  (@out_position == out_position and @in_position <= in_position)
+    or (@in_position == in_position and @out_position <= out_position)
+}
+
+// The rule for items with no references. It settles both the pairs and their order.
 pub spec fn are_earliest_first(pairs: [Pair], lines: Lines) -> Bool {
   every at, pair in pairs { pair.is_next_after(pairs[..at], lines) }
 }
@@ -177,18 +277,26 @@ pub spec fn Pair.is_next_after(self, earlier: [Pair], lines: Lines) -> Bool {
   }
 }
 
+spec fn Pair.is_in_a_batch(self, lines: Lines, batch_of: fn(Int, Line) -> Text?) -> Bool {
+  lines.get(@out_position) is some(sent)
+    and lines.get(@in_position) is some(received)
+    and batch_of(@out_position, sent) is some(batch)
+    and batch_of(@in_position, received) == batch
+}
+
 // Each queue has only transfers in that belong under its key, and has none of them twice.
-spec fn are_queued(queues: Map<Transfer, Deque<Int>>, lines: Lines) -> Bool {
-  every transfer, queue in queues {
+spec fn are_queued(queues: Queues, lines: Lines, batch_of: fn(Int, Line) -> Text?) -> Bool {
+  every key, queue in queues {
     every i, position in queue.items() {
       lines.has(position)
-        and received_by(lines[position]) == transfer
+        and received_by(lines[position]) == key.0
+        and batch_of(position, lines[position]) == key.1
         and every j in 0..i { queue.items()[j] != position }
     }
   }
 }
 
-spec fn are_in_order(queues: Map<Transfer, Deque<Int>>) -> Bool {
+spec fn are_in_order(queues: Queues) -> Bool {
   every _, queue in queues {
     every i, position in queue.items() {
       every j in 0..i { queue.items()[j] < position }

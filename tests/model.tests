@@ -6,7 +6,21 @@ pub type Fund = general | water | grants
 pub type Flow = revenue | expense | to(Fund) | from(Fund)
 pub type Unit = north | south
 pub type Cents = Int where -1 <= it <= 2
-pub data Row { fund: Fund, flow: Flow, function: Unit, department: Unit, cents: Cents }
+
+pub table Reference | text: Str {
+  blank             | ""
+  upper             | "J"
+  lower             | "j"
+}
+
+pub data Row {
+  fund: Fund,
+  flow: Flow,
+  function: Unit,
+  department: Unit,
+  cents: Cents,
+  reference: Reference = :blank,
+}
 
 // A matched transfer is rare by chance, so it can also be drawn whole.
 pub type Entry = single(Row) | with_other_side(Row)
@@ -42,7 +56,12 @@ pub fn report_on(rows: [Row]) -> Report {
 
     account = "{row.function}-{row.department}-{row.flow}"
     chart[account] = Class { kind, function: row.function.name, department: row.department.name }
-    items.push(LineItem { fund: row.fund.name, account, cents: row.cents })
+    items.push(LineItem {
+      fund: row.fund.name,
+      account,
+      cents: row.cents,
+      reference: row.reference.text,
+    })
   }
 
   roll_up(items, code => chart.get(code))
@@ -50,15 +69,20 @@ pub fn report_on(rows: [Row]) -> Report {
 
 fn model_pairs(rows: [Row]) -> List<(Int, Int)> {
   var pairs = List<(Int, Int)>()
-  for i, sent in rows {
-    for j, received in rows {
-      name_each_other = sent.flow == :to(received.fund) and received.flow == :from(sent.fund)
-      are_free = pairs.all(pair => pair.0 != i and pair.1 != j)
-      if name_each_other and sent.cents == received.cents and are_free { pairs.push((i, j)) }
+  for needs_reference in [true, false] {
+    for i, sent in rows {
+      for j, received in rows {
+        same_reference = sent.reference != :blank and sent.reference == received.reference
+        if needs_reference and not same_reference { continue }
+
+        name_each_other = sent.flow == :to(received.fund) and received.flow == :from(sent.fund)
+        are_free = pairs.all(pair => pair.0 != i and pair.1 != j)
+        if name_each_other and sent.cents == received.cents and are_free { pairs.push((i, j)) }
+      }
     }
   }
 
-  pairs
+  pairs.sorted()
 }
 
 // An exception, with the positions of its lines.
@@ -158,6 +182,29 @@ test "so does every list of four transfers between two funds" {
       }
     }
   }
+}
+
+// Here every transfer out matches every transfer in, so references and order decide everything.
+test "so does every list of five equal transfers, with two references or none" {
+  var choices = List<Row>()
+  for (fund, flow) in [(Fund.general, Flow.to(:water)), (Fund.water, Flow.from(:general))] {
+    for reference in Reference.all {
+      choices.push(Row { fund, flow, function: :north, department: :north, cents: 1, reference })
+    }
+  }
+
+  for number in 0..choices.size.pow(5) {
+    expect_report(List.filled_by(5, at => choices[number / choices.size.pow(at) % choices.size]))
+  }
+}
+
+test "references change no fund's figures, and none of the town's totals" (entries: List<Entry>) {
+  rows = rows_of(entries)
+  report = report_on(rows)
+  plain = report_on(rows.map(row => Row { ..row, reference: :blank }))
+  expect report.consolidated.totals == plain.consolidated.totals
+  expect report.funds.map((name, fund) => "{name} {fund.totals} {fund.functions}")
+    == plain.funds.map((name, fund) => "{name} {fund.totals} {fund.functions}")
 }
 
 test "the same items give the same report, in the same order" (entries: List<Entry>) {
