@@ -14,7 +14,15 @@ const small_budgets = 50
 // the lines for each line would make it up to 50.
 const max_slowdown = 8
 
-type Shape = equal_transfers | mismatches_between_two_funds | a_fund_for_each_mismatch | expenses
+type Shape =
+  | equal_transfers
+  | mismatches_between_two_funds
+  | a_fund_for_each_mismatch
+  | expenses
+  | references_in_reverse
+  | one_shared_reference
+  | no_shared_reference
+
 type Grouping = three_levels | a_group_for_each_fund | one_deep_chain | one_long_cycle
 
 fn classify(code: Str) -> Class? {
@@ -47,6 +55,13 @@ fn transfers(count: Int, fund_count: Int, gap: Int) -> List<LineItem> {
   items
 }
 
+// Makes `count` equal transfers, with a reference on every item that depends on its position.
+fn referenced(count: Int, number_at: fn(Int) -> Int) -> List<LineItem> {
+  var items = transfers(count, 1, 0)
+  for at in 0..items.size { items[at].reference = "JE-2027-{number_at(at)}" }
+  items
+}
+
 fn expenses(count: Int) -> List<LineItem> {
   List.filled_by(2 * count, n => {
     LineItem { fund: "Fund {n % 40}", account: "function{n % 13} Department {n % 101}", cents: 7 }
@@ -61,6 +76,9 @@ fn verify(shape: Shape, count: Int) -> Int {
     :mismatches_between_two_funds => (transfers(count, 1, 1), 0, 1, 201 * count)
     :a_fund_for_each_mismatch => (transfers(count, count, 1), 0, count, 201 * count)
     :expenses => (expenses(count), 0, 0, 14 * count)
+    :references_in_reverse => (referenced(count, at => min(at, 2 * count - 1 - at)), count, 0, 0)
+    :one_shared_reference => (referenced(count, _ => 0), count, 0, 0)
+    :no_shared_reference => (referenced(count, at => at), count, 0, 0)
   }
 
   started = unix.Process.read_clock(:thread)
@@ -70,6 +88,13 @@ fn verify(shape: Shape, count: Int) -> Int {
   found =
     (Int(report.eliminated.size), Int(report.exceptions.size), report.consolidated.totals.total)
   if found != (pairs, exceptions, i128(total)) { panic("{shape}: wrong report, {found}") }
+  for at, pair in report.eliminated {
+    in_position = if shape is :references_in_reverse { 2 * count - 1 - at } else { count + at }
+    if (pair.out_position, pair.in_position) != (at, in_position) {
+      panic("{shape}: wrong pair, {pair}")
+    }
+  }
+
   nanos
 }
 
