@@ -56,19 +56,16 @@ type Queues = Map<(Transfer, Text), Deque<Int>>
 // free. `batch_of` names the batch of the line at a position, or gives none to leave it out.
 fn pair_within_batches(lines: Lines, batch_of: fn(Int, Line) -> Text?) -> List<Pair> {
   claim every pair in result {
-    pair.is_match_in(lines) and pair.is_in_a_batch(lines, batch_of)
+    pair.is_match_in(lines)
+      and match_in_a_batch(pair.out_position, pair.in_position, lines, batch_of)
   }
 
   claim share_no_line(result)
-  claim every out_position, sent in lines {
-    every in_position, received in lines {
-      if are_matched(sent, received)
-          and batch_of(out_position, sent) is some(batch)
-          and batch_of(in_position, received) == batch {
-        any pair in result {
-          (pair.out_position == out_position or pair.in_position == in_position)
-            and if are_numbered(lines) { pair.is_as_early_as(out_position, in_position) }
-        }
+  claim every out_position, _ in lines {
+    every in_position, _ in lines {
+      if match_in_a_batch(out_position, in_position, lines, batch_of) {
+        (is_paired(result, out_position) or is_paired(result, in_position))
+          and if are_numbered(lines) { has_one_as_early_as(result, out_position, in_position) }
       }
     }
   }
@@ -76,7 +73,10 @@ fn pair_within_batches(lines: Lines, batch_of: fn(Int, Line) -> Text?) -> List<P
   var free = transfers_in(lines, batch_of), pairs = List<Pair>()
   for out_position, line in lines {
     invariant every pair in pairs { pair.is_match_in(lines) and not _rest.has(pair.out_position) }
-    invariant every pair in pairs { pair.is_in_a_batch(lines, batch_of) }
+    invariant every pair in pairs {
+      match_in_a_batch(pair.out_position, pair.in_position, lines, batch_of)
+    }
+
     invariant share_no_line(pairs)
     invariant are_queued(free, lines, batch_of)
     invariant every _, queue in free {
@@ -90,26 +90,48 @@ fn pair_within_batches(lines: Lines, batch_of: fn(Int, Line) -> Text?) -> List<P
       }
     }
 
-    invariant every done, sent in lines {
-      every position, received in lines {
-        if not _rest.has(done)
-            and are_matched(sent, received)
-            and batch_of(done, sent) is some(batch)
-            and batch_of(position, received) == batch {
-          any pair in pairs {
-            (pair.out_position == done or pair.in_position == position)
-              and if are_numbered(lines) { pair.is_as_early_as(done, position) }
-          }
+    invariant every done, _ in lines {
+      every position, _ in lines {
+        if not _rest.has(done) and match_in_a_batch(done, position, lines, batch_of) {
+          is_paired(pairs, done) or is_paired(pairs, position)
         }
       }
     }
 
     invariant if are_numbered(lines) { are_in_order(free) }
+    invariant if are_numbered(lines) {
+      every done, _ in lines {
+        every position, _ in lines {
+          if not _rest.has(done) and match_in_a_batch(done, position, lines, batch_of) {
+            has_one_as_early_as(pairs, done, position)
+          }
+        }
+      }
+    }
 
     batch = batch_of(out_position, line) else continue
     transfer = sent_by(line) else continue
+    prove if are_numbered(lines) {
+      every pair in pairs { pair.out_position < out_position }
+    }
+
+    prove every position, _ in lines {
+      if match_in_a_batch(out_position, position, lines, batch_of) {
+        (any pair in pairs { pair.in_position == position })
+          or (free.has((transfer, batch)) and free[(transfer, batch)].items().has(position))
+      }
+    }
+
     edit queue = free.get((transfer, batch)) else continue
     in_position = queue.pop_front() else continue
+    prove if are_numbered(lines) {
+      every position, _ in lines {
+        if match_in_a_batch(out_position, position, lines, batch_of) {
+          in_position <= position or has_one_as_early_as(pairs, out_position, position)
+        }
+      }
+    }
+
     pairs.push(Pair { transfer, out_position, in_position })
   }
 
@@ -221,38 +243,37 @@ pub spec fn are_listed_in_order(pairs: [Pair]) -> Bool {
   }
 }
 
-pub spec fn share_a_reference(sent: Line, received: Line) -> Bool {
-  sent.item.reference != "" and sent.item.reference == received.item.reference
+pub spec fn share_a_reference(out_position: Int, in_position: Int, lines: Lines) -> Bool {
+  lines.get(out_position) is some(sent)
+    and lines.get(in_position) is some(received)
+    and sent.item.reference != ""
+    and sent.item.reference == received.item.reference
 }
 
-pub spec fn Pair.is_by_reference(self, lines: Lines) -> Bool {
-  lines.get(@out_position) is some(sent)
-    and lines.get(@in_position) is some(received)
-    and share_a_reference(sent, received)
-}
-
-// This settles which of several equal transfers are paired. Two sides that match are a pair, unless
-// one of them is in a better pair. One with a shared reference is better than one without, and
-// otherwise the one whose other side is earlier is better.
+// This settles which of several equal transfers are paired.
 pub spec fn are_first_choices(pairs: [Pair], lines: Lines) -> Bool {
   every out_position, sent in lines {
     every in_position, received in lines {
       if are_matched(sent, received) {
-        any pair in pairs {
-          if pair.is_by_reference(lines) == share_a_reference(sent, received) {
-            pair.is_as_early_as(out_position, in_position)
-          } else {
-            pair.is_by_reference(lines)
-              and (pair.out_position == out_position or pair.in_position == in_position)
-          }
-        }
+        any pair in pairs { pair.settles(out_position, in_position, lines) }
       }
     }
   }
 }
 
+// The pair is these two sides, or else it has one of them and a better right to it. A shared
+// reference gives the better right, and otherwise an earlier other side does.
+internal spec fn Pair.settles(self, out_position: Int, in_position: Int, lines: Lines) -> Bool {
+  by_reference = share_a_reference(@out_position, @in_position, lines)
+  if by_reference == share_a_reference(out_position, in_position, lines) {
+    @is_as_early_as(out_position, in_position)
+  } else {
+    by_reference and (@out_position == out_position or @in_position == in_position)
+  }
+}
+
 // The pair has one of these two sides, and its other side is no later than the other of them.
-pub spec fn Pair.is_as_early_as(self, out_position: Int, in_position: Int) -> Bool {
+spec fn Pair.is_as_early_as(self, out_position: Int, in_position: Int) -> Bool {
   (@out_position == out_position and @in_position <= in_position)
     or (@in_position == in_position and @out_position <= out_position)
 }
@@ -277,11 +298,21 @@ pub spec fn Pair.is_next_after(self, earlier: [Pair], lines: Lines) -> Bool {
   }
 }
 
-spec fn Pair.is_in_a_batch(self, lines: Lines, batch_of: fn(Int, Line) -> Text?) -> Bool {
-  lines.get(@out_position) is some(sent)
-    and lines.get(@in_position) is some(received)
-    and batch_of(@out_position, sent) is some(batch)
-    and batch_of(@in_position, received) == batch
+spec fn match_in_a_batch(
+  out_position: Int,
+  in_position: Int,
+  lines: Lines,
+  batch_of: fn(Int, Line) -> Text?,
+) -> Bool {
+  lines.get(out_position) is some(sent)
+    and lines.get(in_position) is some(received)
+    and are_matched(sent, received)
+    and batch_of(out_position, sent) is some(batch)
+    and batch_of(in_position, received) == batch
+}
+
+spec fn has_one_as_early_as(pairs: [Pair], out_position: Int, in_position: Int) -> Bool {
+  any pair in pairs { pair.is_as_early_as(out_position, in_position) }
 }
 
 // Each queue has only transfers in that belong under its key, and has none of them twice.

@@ -51,52 +51,37 @@ proof fn same_pairs(a: Report, b: Report) {
   require identical(a.lines, b.lines), are_numbered(a.lines)
   claim identical(a.eliminated, b.eliminated)
 
-  shorter = min(a.eliminated.size, b.eliminated.size)
-  same_first_pairs(a.eliminated, b.eliminated, a.lines, shorter)
-  no_pair_follows(a, b.eliminated)
-  no_pair_follows(b, a.eliminated)
+  prove every pair in a.eliminated { b.eliminated.has(pair) } by {
+    is_in_both(pair, a.eliminated, b.eliminated, a.lines)
+  }
+
+  prove every pair in b.eliminated { a.eliminated.has(pair) } by {
+    is_in_both(pair, b.eliminated, a.eliminated, a.lines)
+  }
+
+  same_members_sorted(a.eliminated, b.eliminated, (x, y) => x.out_position < y.out_position)
 }
 
-// By induction. After the same pairs, each list's next one is no later than the other's.
-proof fn same_first_pairs(a: [Pair], b: [Pair], lines: Lines, count: Int) {
-  require 0 <= count <= min(a.size, b.size)
-  require are_earliest_first(a, lines),
-    share_no_line(a),
-    every pair in a { pair.is_match_in(lines) }
-  require are_earliest_first(b, lines),
-    share_no_line(b),
-    every pair in b { pair.is_match_in(lines) }
-  decreases count
-  claim identical(a[..count], b[..count])
+// By induction, from the best pair down. If `b` had a better pair with one of this one's sides, `a`
+// would have that too, and so have a line in two pairs.
+proof fn is_in_both(pair: Pair, a: [Pair], b: [Pair], lines: Lines) {
+  require a.has(pair), are_numbered(lines)
+  require are_first_choices(a, lines), share_no_line(a), every each in a { each.is_match_in(lines) }
+  require are_first_choices(b, lines), share_no_line(b), every each in b { each.is_match_in(lines) }
+  decreases rank(pair, lines)
+  claim b.has(pair)
 
-  if count > 0 {
-    last = count - 1
-    same_first_pairs(a, b, lines, last)
-
-    // Each list's next pair is among the matches that the other one chose from.
-    pair_was_free(a, lines, last)
-    pair_was_free(b, lines, last)
+  if b.first_where(other => other.settles(pair.out_position, pair.in_position, lines))
+      is some(other) {
+    if other != pair { is_in_both(other, b, a, lines) }
   }
 }
 
-// A report leaves no match behind, so no list of pairs can carry on from its own.
-proof fn no_pair_follows(report: Report, pairs: [Pair]) {
-  require share_no_line(pairs), every pair in pairs { pair.is_match_in(report.lines) }
-  claim if pairs.size > report.eliminated.size {
-    not identical(pairs[..report.eliminated.size], report.eliminated)
-  }
-
-  count = report.eliminated.size
-  if pairs.size > count and identical(pairs[..count], report.eliminated) {
-    pair_was_free(pairs, report.lines, count)
-  }
-}
-
-proof fn pair_was_free(pairs: [Pair], lines: Lines, at: Int) {
-  require 0 <= at < pairs.size
-  require share_no_line(pairs), every pair in pairs { pair.is_match_in(lines) }
-  claim not is_paired(pairs[..at], pairs[at].out_position)
-  claim not is_paired(pairs[..at], pairs[at].in_position)
+// Of two pairs with a side in common, the better one has the lower rank.
+spec fn rank(pair: Pair, lines: Lines) -> Int {
+  pair.out_position
+    + pair.in_position
+    + if share_a_reference(pair.out_position, pair.in_position, lines) { 0 } else { 2 * lines.size }
 }
 
 proof fn same_exceptions(a: Report, b: Report) {
