@@ -1,5 +1,5 @@
 // Laws about `roll_up`. This file is only here for its proofs, and callers can't import it.
-part proofs/same_report
+part proofs/same_figures, proofs/same_report
 
 import ./budget_rollup { roll_up }
 import ./exceptions { Exception }
@@ -20,6 +20,37 @@ pub proof fn lines_determine_the_report(a: Report, b: Report) {
   same_pairs(a, b)
   same_rollup(a.consolidated, b.consolidated)
   same_exceptions(a, b)
+}
+
+// References never change a fund's own figures, whether they're added, removed or changed.
+pub proof fn references_leave_the_funds_alone(a: Report, b: Report) {
+  require without_references(a.lines.values()) == without_references(b.lines.values())
+  claim a.funds.keys() == b.funds.keys()
+  claim every name, fund in a.funds {
+    b.funds.get(name) is some(other)
+      and fund.totals == other.totals
+      and identical(fund.functions, other.functions)
+  }
+
+  same_fund_names(a, b)
+  prove every name, fund in a.funds {
+    b.funds.has(name)
+      and fund.totals == b.funds[name].totals
+      and identical(fund.functions, b.funds[name].functions)
+  } by {
+    prove b.funds.keys().has(name)
+    filter_ignores_references(a.lines.values(), line => line.item.fund == name)
+    filter_ignores_references(b.lines.values(), line => line.item.fund == name)
+    same_figures(fund, b.funds[name])
+  }
+}
+
+pub spec fn without_references(lines: [Line]) -> [Line] {
+  lines.map(line => without_reference(line))
+}
+
+pub spec fn without_reference(line: Line) -> Line {
+  Line { ..line, item: LineItem { ..line.item, reference: "" } }
 }
 
 // A chart stands for any classifier that always gives a code the same answer.
