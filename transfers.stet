@@ -193,9 +193,7 @@ fn positions_in(pairs: [Pair]) -> Set<Int> {
   claim every position: Int { result.has(position) == is_paired(pairs, position) }
 
   var paired = Set<Int>()
-  for at, pair in pairs {
-    invariant every position: Int { paired.has(position) == is_paired(pairs[..at], position) }
-
+  for pair in pairs {
     paired.add(pair.out_position)
     paired.add(pair.in_position)
   }

@@ -19,8 +19,9 @@ proof fn same_figures(a: Rollup, b: Rollup) {
   prove every name, function in a.functions {
     b.functions.has(name) and identical(function, b.functions[name])
   } by {
-    prove b.functions.keys().has(name)
     filter_ignores_references(a.lines.values(), line => line.class.function == name)
+
+    // The other function has the same lines, for the same reason.
     filter_ignores_references(b.lines.values(), line => line.class.function == name)
     same_function_figures(
       function,
@@ -49,8 +50,9 @@ proof fn same_function_figures(
   prove every name, totals in a.departments {
     b.departments.has(name) and identical(totals, b.departments[name])
   } by {
-    prove b.departments.keys().has(name)
     filter_ignores_references(a_lines, line => line.class.department == name)
+
+    // The other department has the same lines, for the same reason.
     filter_ignores_references(b_lines, line => line.class.department == name)
     same_totals(
       totals,
