@@ -39,7 +39,7 @@ fn main() {
 demo/main.stet prints a fuller report, with a mismatched transfer, and a combining statement. Run it with `stet run demo/main.stet`.
 
 ## What you pass
-- **Line items.** Income and spending are both positive, and so are both sides of a transfer. A negative amount is a refund or a reversal.
+- **Line items.** Income and spending are both positive, and so are both sides of a transfer. A negative amount is a refund or a reversal. An item may also have a journal `reference`.
 - **A classifier,** which gives an account code's kind, function and department. A transfer's kind names the other fund. The classifier is a `readonly fn`, so it can consult your chart of accounts but can't change it. It's asked once about each code. If it returns none for any, `roll_up` fails with `UnknownAccounts`, which lists them all. A failure of its own passes through to you.
 
 ## What you get
@@ -53,7 +53,29 @@ demo/main.stet prints a fuller report, with a mismatched transfer, and a combini
 
 A `Rollup` has `totals`, the `lines` behind them, and `functions`, each with its own `totals` and `departments`. `Totals` has `revenue`, `expenses`, `transfers_in`, `transfers_out`, their plain sum `total`, and `net`, which is money in less money out. All are cents in an `i128`, so they can't overflow.
 
-The work grows in step with the budget, and 200,000 items take about a second and 200 to 500 MB.
+The work grows in step with the budget, and 200,000 items take about a second and 200 to 500 MB, with references or without.
+
+## Journal references
+Equal transfers are paired in order, unless you say which sides go together by giving them the same `reference`. With the classifier above:
+
+```stet
+months = [
+  LineItem { fund: "General", account: "5903", cents: 100, reference: "Jan" },
+  LineItem { fund: "General", account: "5903", cents: 100, reference: "Feb" },
+  LineItem { fund: "General", account: "5903", cents: 100, reference: "Mar" },
+  LineItem { fund: "Roads", account: "4901", cents: 100, reference: "Jan" },
+  LineItem { fund: "Roads", account: "4901", cents: 100, reference: "Mar" },
+]
+
+// Prints "Not received: Feb".
+for exception in roll_up(months, classify).exceptions {
+  for _, line in exception.transfers_out { Console.print("Not received: {line.item.reference}") }
+}
+```
+
+Sides with the same reference are paired first, and what's left is then paired in order, whatever its references. References are compared exactly. An empty one, which is the default, counts as none.
+
+A reference only chooses among sides that match. Two sides whose amounts or funds disagree are never eliminated against each other, even if they share one.
 
 ## Groups of funds
 `combine` turns a report and a list of groups into a combining statement. It doesn't ask the classifier again, or change the report. To carry on from the example above, import `Group` and `combine` too:
@@ -94,7 +116,7 @@ These hold for every report. The claims are in report.stet.
 - A fund, a function or a department appears if it has a line, and only then. They're in order of their first lines.
 - The `lines` of a fund, the town or an exception's side have the same positions and order as in the report's `lines`.
 - The consolidated total is the sum of the fund totals, minus each eliminated transfer once from each side.
-- Two items are eliminated only if they're a transfer out and a transfer in that name each other's funds with equal amounts. No item is in two pairs, and every item that's in none stays in the consolidated figures.
+- Two items are eliminated only if they're a transfer out and a transfer in that name each other's funds with equal amounts, whatever their references. No item is in two pairs, and every item that's in none stays in the consolidated figures.
 - No two sides that match are left in the consolidated figures.
 - Every transfer that's left is on the exceptions list, together with all that's left from the same sender to the same receiver. Nothing else is on the list, which is in order of first lines.
 - An exception's `problem()` is true of the lines that are left. `no_transfer_in` and `no_transfer_out` mean that only the other side has any. `amounts_differ` means that both have some, and that no amount out equals an amount in.
@@ -102,8 +124,10 @@ These hold for every report. The claims are in report.stet.
 
 These hold for any items and any chart of accounts, where the classifier looks each code up in a Map. That stands for a classifier that always gives a code the same answer and doesn't fail. The claims are in proved.stet, budget_rollup.stet and report.stet.
 - `roll_up` ends without a panic, unless it runs out of memory. It gives a report if the chart has every item's code. Otherwise it lists exactly the unknown codes, each once, in order of first use.
-- A report's lines are your items, under their positions, each with the class that the chart gives it.
-- Each transfer out, in order, is paired with the earliest matching transfer in that's still free, and the pairs are listed in that order.
+- A report's lines are your items, references and all, under their positions, each with the class that the chart gives it.
+- Matching sides with the same reference are paired before any others. Among those, and then among what's left, each transfer out, in order, is paired with the earliest matching transfer in that's still free. The pairs are listed in order of their transfers out.
+- If no item has a reference, order alone settles the pairs, by that same rule.
+- Adding, removing or changing references changes no figure of a fund, or of its functions and departments.
 - The same items give the same report, down to the order of every entry, as long as the chart's answers for their codes are the same. This proof leaves out the hash tables inside Maps, which no code can see.
 
 A classifier may also fail for some codes, and look the rest up in a Map. Then `roll_up` passes on its failure for the first item with such a code, even if other codes are unknown. If no item has one, it still gives a report whenever the chart has every code. That claim is in proved.stet.
@@ -126,8 +150,9 @@ A classifier that edits a variable outside itself, changes your chart through a 
 ## What's only tested
 - That `ask`, the one line that calls the classifier, calls it just once, and that nothing else does.
 - Classifiers that use a port, including one whose answers change and one that fails.
+- That references don't change the consolidated `totals`, though they can change which function or department keeps a transfer.
 - Which groups are their own ancestors, and that `combine` ends without a panic.
 - The wording of `UnknownAccounts` and `BadGroups`, the demo, and that 200,000 items give the right totals, and statements of the right size.
-- That the work grows in step with the budget. In each of four shapes of report and four of groups, up to a chain 100,000 deep, 200,000 items may take at most 8 times as long as 50 budgets of 4,000. Nothing checks the time itself, or the memory.
+- That the work grows in step with the budget. In each of seven shapes of report, three of them with a reference on every item, and four of groups, up to a chain 100,000 deep, 200,000 items may take at most 8 times as long as 50 budgets of 4,000. Nothing checks the time itself, or the memory.
 
-The tests also compare whole reports with a slow version, on generated budgets and on every list of four transfers of two amounts between two funds. They compare statements and their failures with one too, on generated groups and on every way to nest four.
+The tests also compare whole reports with a slow version, on generated budgets, on every list of four transfers of two amounts between two funds, and on every list of five equal transfers with two references or none. They compare statements and their failures with one too, on generated groups and on every way to nest four.
