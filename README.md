@@ -112,43 +112,43 @@ The work grows in step with the report and the statement, in which each group ha
 ## What's proved
 These hold for every report. The claims are in report.stet.
 - A fund's total is exactly the sum of its line items, with its transfers included. Every figure for a fund, the town, a function or a department is worked out from exactly the lines that belong to it.
-- In every figure, departments add up to their function, and functions to their fund or to the town.
+- In all six figures of `Totals`, departments add up to their function, and functions to their fund or to the town.
 - A fund, a function or a department appears if it has a line, and only then. They're in order of their first lines.
-- The `lines` of a fund, the town or an exception's side have the same positions and order as in the report's `lines`.
+- A line keeps its position and its order wherever it's shown: in a fund, the town or an exception.
 - The consolidated total is the sum of the fund totals, minus each eliminated transfer once from each side.
 - Two items are eliminated only if they're a transfer out and a transfer in that name each other's funds with equal amounts, whatever their references. No item is in two pairs, and every item that's in none stays in the consolidated figures.
 - No two sides that match are left in the consolidated figures.
 - Every transfer that's left is on the exceptions list, together with all that's left from the same sender to the same receiver. Nothing else is on the list, which is in order of first lines.
-- An exception's `problem()` is true of the lines that are left. `no_transfer_in` and `no_transfer_out` mean that only the other side has any. `amounts_differ` means that both have some, and that no amount out equals an amount in.
+- An exception's `problem()` describes what's left between its two funds after pairing. `no_transfer_in` means that only transfers out are left, and `no_transfer_out` that only transfers in are. `amounts_differ` means that both are left, and that no amount out equals an amount in.
 - The consolidated revenue, expenses and net each equal the sum of the funds'.
 
-These hold for any items and any chart of accounts, where the classifier looks each code up in a Map. That stands for a classifier that always gives a code the same answer and doesn't fail. The claims are in proved.stet, budget_rollup.stet and report.stet.
+These hold for any items, if the classifier just looks each code up in a Map, your chart of accounts. The claims are in proved.stet, budget_rollup.stet and report.stet.
 - `roll_up` ends without a panic, unless it runs out of memory. It gives a report if the chart has every item's code. Otherwise it lists exactly the unknown codes, each once, in order of first use.
 - A report's lines are your items, references and all, under their positions, each with the class that the chart gives it.
-- Matching sides with the same reference are paired before any others. Among those, and then among what's left, each transfer out, in order, is paired with the earliest matching transfer in that's still free. The pairs are listed in order of their transfers out.
-- If no item has a reference, order alone settles the pairs, by that same rule.
+- Pairing has two rounds: first the matching sides that share a reference, and then all that's left, whatever its references. In each round, each transfer out, in order, takes the earliest matching transfer in that's still free. The pairs are listed in order of their transfers out.
+- If no item has a reference, order alone settles the pairs, as in the second round.
 - Adding, removing or changing references changes no figure of a fund, or of its functions and departments.
-- The same items give the same report, down to the order of every entry, as long as the chart's answers for their codes are the same. This proof leaves out the hash tables inside Maps, which no code can see.
+- The same items give the same report, down to the order of every entry, as long as the chart's answers for their codes are the same. The proof compares Maps by their entries and order, which is all that a caller can see.
 
-A classifier may also fail for some codes, and look the rest up in a Map. Then `roll_up` passes on its failure for the first item with such a code, even if other codes are unknown. If no item has one, it still gives a report whenever the chart has every code. That claim is in proved.stet.
+If such a classifier fails for some codes, `roll_up` passes on its failure for the first item that has one, even if other codes are unknown. If no item has one, you still get a report whenever the chart has every code. That claim is in proved.stet.
 
-With either kind of classifier, no code is asked about twice, nothing is asked after a failure, and each line has the answer that its code was given. Those claims are in lines.stet, and count the calls of its helper `ask`.
+With either kind of classifier, the step that classifies your items asks about no code twice, asks nothing after a failure, and gives each line the answer for its code. Those claims are in lines.stet. That `roll_up` makes no other calls to the classifier is only tested.
 
 These hold for every combining statement. The claims are in statement.stet, groups.stet and budget_rollup.stet.
 - It ties out in all six figures. A group's own funds plus the groups directly beneath it, less its eliminations, equal the group. The top groups, less the town's eliminations, equal the consolidated figures.
-- Every matched pair is in the eliminations of exactly one group, or the town, and nothing else is. That's the lowest one to hold both funds, and the eliminations' totals are those of the pairs' items.
+- Every matched pair is eliminated exactly once: by the lowest group that holds both of its funds, or else by the town. Nothing else is eliminated, and the eliminations' totals are those of the pairs' items.
 - A group's revenue, expenses and net each equal the sum of those of the funds that it holds.
 - Every group appears, in your order. Its lines are those of the funds that it holds, less the pairs between them, in the report's order and positions. Its totals, functions and departments are worked out from exactly those lines, and are in order of their first lines.
 - What a group sends and receives, and its exceptions, are exactly those in the table above, in the report's order.
-- Its groups share no name, have no missing parent, list no fund twice and leave out no fund that has items. That none is its own ancestor is checked on every call.
+- You only get a statement if the groups share no name, have no missing parent, list no fund twice and leave out no fund that has items. That no group is its own ancestor is checked on every call.
 
-A `BadGroups` from `combine` always names something, and four of its five lists are exact, in content and order. Finding `own_ancestors` is only tested, so it's also only tested that good groups always get a statement.
+When `combine` fails, `BadGroups` names at least one mistake, and all of its lists but `own_ancestors` are complete, correct and in order. Finding `own_ancestors` is only tested, so it's also only tested that good groups always get a statement.
 
 ## What the compiler checks
 A classifier that edits a variable outside itself, changes your chart through a port or writes a file doesn't compile. test/readonly_classifier.sh tries each of those. A classifier can still log and print, draw random numbers, and read the clock, a setting, a file or a chart that someone else edits. If its answers change between two rollups, so may the reports.
 
 ## What's only tested
-- That `ask`, the one line that calls the classifier, calls it just once, and that nothing else does.
+- That `roll_up` classifies the items just once, and that each question counted by the proof is one call to your classifier, with no others.
 - Classifiers that use a port, including one whose answers change and one that fails.
 - That references don't change the consolidated `totals`, though they can change which function or department keeps a transfer.
 - Which groups are their own ancestors, and that `combine` ends without a panic.
