@@ -10,7 +10,7 @@ fn received(reference: Str = "") -> LineItem {
   LineItem { fund: "Roads", account: "from General", cents: 100, reference }
 }
 
-fn positions(pairs: [Pair]) -> List<(Int, Int)> {
+pub fn positions(pairs: [Pair]) -> List<(Int, Int)> {
   pairs.map(pair => (pair.out_position, pair.in_position))
 }
 
@@ -32,7 +32,7 @@ const missed_month: List<LineItem> = [
   received("Mar"),
 ]
 
-const groups: List<Group> = [
+pub const groups: List<Group> = [
   Group { name: "Governmental", funds: ["General"] },
   Group { name: "Special revenue", funds: ["Roads"], parent: "Governmental" },
 ]
