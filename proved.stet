@@ -7,7 +7,10 @@ import ./lines { Class, Line, LineItem, Lines, UnknownAccounts, are_lines_of, ar
 import ./order { distinct }
 import ./report { Report }
 import ./totals { FunctionRollup, Rollup, Totals }
-import ./transfers { Pair, are_first_choices, share_a_reference, share_no_line }
+import ./transfers {
+  Pair, are_first_choices, is_disputed, is_paired_by_reference, round_of, share_a_reference,
+  share_no_line,
+}
 
 // The claims on Report leave nothing open. Two reports of the same lines agree in every field, and
 // in the order of every Map, however they were made.

@@ -59,8 +59,8 @@ pub type Report {
   )
   claim @consolidated.adds_up(@consolidated.lines.values())
 
-  // Among equal transfers, those that share a reference are paired first, and then the earliest.
-  // `roll_up` claims that its lines are numbered.
+  // Among equal transfers, those that share a reference are paired first, and those in dispute
+  // last. Otherwise the earliest are. `roll_up` claims that its lines are numbered.
   claim are_listed_in_order(@eliminated)
   claim if are_numbered(@lines) { are_first_choices(@eliminated, @lines) }
   claim if are_numbered(@lines) and every _, line in @lines { line.item.reference == "" } {

@@ -203,11 +203,14 @@ fn positions_in(pairs: [Pair]) -> Set<Int> {
 
 // The spec's rule: a transfer out and a transfer in name each other's funds, with equal amounts.
 pub spec fn are_matched(sent: Line, received: Line) -> Bool {
+  name_each_other(sent, received) and sent.item.cents == received.item.cents
+}
+
+pub spec fn name_each_other(sent: Line, received: Line) -> Bool {
   sent.class.kind is :transfer_out(to)
     and to == received.item.fund
     and received.class.kind is :transfer_in(from)
     and from == sent.item.fund
-    and sent.item.cents == received.item.cents
 }
 
 // The pair's positions hold lines that match, and its transfer is the one that they describe.
@@ -248,25 +251,70 @@ pub spec fn share_a_reference(out_position: Int, in_position: Int, lines: Lines)
     and sent.item.reference == received.item.reference
 }
 
+pub spec fn is_paired_by_reference(pairs: [Pair], position: Int, lines: Lines) -> Bool {
+  any pair in pairs {
+    (pair.out_position == position or pair.in_position == position)
+      and share_a_reference(pair.out_position, pair.in_position, lines)
+  }
+}
+
+// The two sides have the same sender, receiver and reference, and yet no reference paired either.
+pub spec fn are_in_dispute(
+  out_position: Int,
+  in_position: Int,
+  pairs: [Pair],
+  lines: Lines,
+) -> Bool {
+  lines.get(out_position) is some(sent)
+    and lines.get(in_position) is some(received)
+    and name_each_other(sent, received)
+    and share_a_reference(out_position, in_position, lines)
+    and not is_paired_by_reference(pairs, out_position, lines)
+    and not is_paired_by_reference(pairs, in_position, lines)
+}
+
+pub spec fn is_disputed(position: Int, pairs: [Pair], lines: Lines) -> Bool {
+  any other, _ in lines {
+    are_in_dispute(position, other, pairs, lines) or are_in_dispute(other, position, pairs, lines)
+  }
+}
+
+// The first round in which these two sides may be paired.
+pub spec fn round_of(out_position: Int, in_position: Int, pairs: [Pair], lines: Lines) -> Int {
+  if share_a_reference(out_position, in_position, lines) { return 1 }
+  if is_disputed(out_position, pairs, lines) or is_disputed(in_position, pairs, lines) {
+    3
+  } else {
+    2
+  }
+}
+
 // This settles which of several equal transfers are paired.
 pub spec fn are_first_choices(pairs: [Pair], lines: Lines) -> Bool {
   every out_position, sent in lines {
     every in_position, received in lines {
       if are_matched(sent, received) {
-        any pair in pairs { pair.settles(out_position, in_position, lines) }
+        any pair in pairs { pair.settles(out_position, in_position, pairs, lines) }
       }
     }
   }
 }
 
-// The pair is these two sides, or else it has one of them and a better right to it. A shared
-// reference gives the better right, and otherwise an earlier other side does.
-internal spec fn Pair.settles(self, out_position: Int, in_position: Int, lines: Lines) -> Bool {
-  by_reference = share_a_reference(@out_position, @in_position, lines)
-  if by_reference == share_a_reference(out_position, in_position, lines) {
+// The pair is these two sides, or else it has one of them and a better right to it. An earlier
+// round gives the better right, and within a round an earlier other side does.
+internal spec fn Pair.settles(
+  self,
+  out_position: Int,
+  in_position: Int,
+  pairs: [Pair],
+  lines: Lines,
+) -> Bool {
+  own_round = round_of(@out_position, @in_position, pairs, lines)
+  their_round = round_of(out_position, in_position, pairs, lines)
+  if own_round == their_round {
     @is_as_early_as(out_position, in_position)
   } else {
-    by_reference and (@out_position == out_position or @in_position == in_position)
+    own_round < their_round and (@out_position == out_position or @in_position == in_position)
   }
 }
 

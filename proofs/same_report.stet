@@ -51,6 +51,7 @@ proof fn same_pairs(a: Report, b: Report) {
   require identical(a.lines, b.lines), are_numbered(a.lines)
   claim identical(a.eliminated, b.eliminated)
 
+  same_disputes(a.eliminated, b.eliminated, a.lines)
   prove every pair in a.eliminated { b.eliminated.has(pair) } by {
     is_in_both(pair, a.eliminated, b.eliminated, a.lines)
   }
@@ -62,26 +63,64 @@ proof fn same_pairs(a: Report, b: Report) {
   same_members_sorted(a.eliminated, b.eliminated, (x, y) => x.out_position < y.out_position)
 }
 
+// The first round doesn't depend on the disputes, and they depend only on it.
+proof fn same_disputes(a: [Pair], b: [Pair], lines: Lines) {
+  require are_numbered(lines), follow_the_rounds(a, lines), follow_the_rounds(b, lines)
+  claim have_same_disputes(a, b, lines)
+
+  prove every pair in a {
+    if share_a_reference(pair.out_position, pair.in_position, lines) { b.has(pair) }
+  } by {
+    is_in_both(pair, a, b, lines)
+  }
+
+  prove every pair in b {
+    if share_a_reference(pair.out_position, pair.in_position, lines) { a.has(pair) }
+  } by {
+    is_in_both(pair, b, a, lines)
+  }
+
+  prove every position: Int {
+    is_paired_by_reference(a, position, lines) == is_paired_by_reference(b, position, lines)
+  }
+}
+
 // By induction, from the best pair down. If `b` had a better pair with one of this one's sides, `a`
 // would have that too, and so have a line in two pairs.
 proof fn is_in_both(pair: Pair, a: [Pair], b: [Pair], lines: Lines) {
-  require a.has(pair), are_numbered(lines)
-  require are_first_choices(a, lines), share_no_line(a), every each in a { each.is_match_in(lines) }
-  require are_first_choices(b, lines), share_no_line(b), every each in b { each.is_match_in(lines) }
-  decreases rank(pair, lines)
+  require a.has(pair), are_numbered(lines), follow_the_rounds(a, lines), follow_the_rounds(b, lines)
+  require share_a_reference(pair.out_position, pair.in_position, lines)
+    or have_same_disputes(a, b, lines)
+  decreases rank(pair, a, lines)
   claim b.has(pair)
 
-  if b.first_where(other => other.settles(pair.out_position, pair.in_position, lines))
+  if b.first_where(other => other.settles(pair.out_position, pair.in_position, b, lines))
       is some(other) {
     if other != pair { is_in_both(other, b, a, lines) }
   }
 }
 
 // Of two pairs with a side in common, the better one has the lower rank.
-spec fn rank(pair: Pair, lines: Lines) -> Int {
+spec fn rank(pair: Pair, pairs: [Pair], lines: Lines) -> Int {
   pair.out_position
     + pair.in_position
-    + if share_a_reference(pair.out_position, pair.in_position, lines) { 0 } else { 2 * lines.size }
+    + match round_of(pair.out_position, pair.in_position, pairs, lines) {
+      1 => 0
+      2 => 2 * lines.size
+      else => 4 * lines.size
+    }
+}
+
+spec fn follow_the_rounds(pairs: [Pair], lines: Lines) -> Bool {
+  are_first_choices(pairs, lines)
+    and share_no_line(pairs)
+    and every pair in pairs { pair.is_match_in(lines) }
+}
+
+spec fn have_same_disputes(a: [Pair], b: [Pair], lines: Lines) -> Bool {
+  every position, _ in lines {
+    is_disputed(position, a, lines) == is_disputed(position, b, lines)
+  }
 }
 
 proof fn same_exceptions(a: Report, b: Report) {

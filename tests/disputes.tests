@@ -1,5 +1,6 @@
 // Transfers whose references show that something was posted wrongly.
 import budget_rollup { LineItem, Problem, Report, combine, roll_up }
+import random
 
 import ./references { groups, positions }
 import ./town { classify }
@@ -78,4 +79,35 @@ test "nor does a side with another receiver" {
     == [("General", "Roads"), ("General", "Water")]
   expect report.exceptions.map(each => (each.transfers_out.keys(), each.transfers_in.keys()))
     == [([1], []), ([], [3])]
+}
+
+// How a month's transfer of 100 was posted. Only `short` is a mistake.
+type Month = right | no_reference_out | no_reference_in | no_references | short
+
+// This doesn't use the rules of pairing: the ledger is made from the answer.
+test "the exception has both sides of each month that's short, and no others" (
+  months: List<Month>,
+  is_short_in: Bool,
+  seed: Int,
+) {
+  var items = List<LineItem>(), short_months = Set<Text>()
+  for number, month in months {
+    name = "Month {number}"
+    if month is :short { short_months.add(name) }
+    items.extend(match month {
+      :right => [sent(100, name), received(100, name)]
+      :no_reference_out => [sent(100), received(100, name)]
+      :no_reference_in => [sent(100, name), received(100)]
+      :no_references => [sent(100), received(100)]
+      :short if is_short_in => [sent(100, name), received(90, name)]
+      :short => [sent(90, name), received(100, name)]
+    })
+  }
+
+  var rng = random.new(seed)
+  rng.shuffle(edit items)
+  report = roll_up(items, classify)
+  listed = report.exceptions.flat_map(each => each.transfers_out.keys() + each.transfers_in.keys())
+  expect listed.sorted()
+    == report.lines.filter((_, line) => short_months.has(line.item.reference)).keys()
 }

@@ -67,21 +67,41 @@ pub fn report_on(rows: [Row]) -> Report {
   roll_up(items, code => chart.get(code))
 }
 
-fn model_pairs(rows: [Row]) -> List<(Int, Int)> {
-  var pairs = List<(Int, Int)>()
-  for needs_reference in [true, false] {
-    for i, sent in rows {
-      for j, received in rows {
-        same_reference = sent.reference != :blank and sent.reference == received.reference
-        if needs_reference and not same_reference { continue }
+fn name_each_other(sent: Row, received: Row) -> Bool {
+  sent.flow == :to(received.fund) and received.flow == :from(sent.fund)
+}
 
-        name_each_other = sent.flow == :to(received.fund) and received.flow == :from(sent.fund)
-        are_free = pairs.all(pair => pair.0 != i and pair.1 != j)
-        if name_each_other and sent.cents == received.cents and are_free { pairs.push((i, j)) }
+fn share_a_reference(a: Row, b: Row) -> Bool {
+  a.reference != :blank and a.reference == b.reference
+}
+
+fn is_free(at: Int, pairs: [(Int, Int)]) -> Bool {
+  pairs.all(pair => pair.0 != at and pair.1 != at)
+}
+
+fn pair_round(edit pairs: List<(Int, Int)>, rows: [Row], may_pair: fn(Int, Int) -> Bool) {
+  for i, sent in rows {
+    for j, received in rows {
+      are_matched = name_each_other(sent, received) and sent.cents == received.cents
+      if are_matched and is_free(i, pairs) and is_free(j, pairs) and may_pair(i, j) {
+        pairs.push((i, j))
       }
     }
   }
+}
 
+fn model_pairs(rows: [Row]) -> List<(Int, Int)> {
+  var pairs = List<(Int, Int)>(), disputed = List<Int>()
+  pair_round(edit pairs, rows, (i, j) => share_a_reference(rows[i], rows[j]))
+  for i, sent in rows {
+    for j, received in rows {
+      go_together = name_each_other(sent, received) and share_a_reference(sent, received)
+      if go_together and is_free(i, pairs) and is_free(j, pairs) { disputed.extend([i, j]) }
+    }
+  }
+
+  pair_round(edit pairs, rows, (i, j) => not disputed.has(i) and not disputed.has(j))
+  pair_round(edit pairs, rows, (_, _) => true)
   pairs.sorted()
 }
 
@@ -147,7 +167,7 @@ fn expect_report(rows: [Row]) {
   pairs = model_pairs(rows)
   expect report.eliminated.map(pair => (pair.out_position, pair.in_position)) == pairs
 
-  left = positions.filter(at => pairs.all(pair => pair.0 != at and pair.1 != at))
+  left = positions.filter(at => is_free(at, pairs))
   expect_rollup(report.consolidated, rows, left)
 
   listed = report.exceptions.map(exception => Listing {
@@ -195,6 +215,26 @@ test "so does every list of five equal transfers, with two references or none" {
 
   for number in 0..choices.size.pow(5) {
     expect_report(List.filled_by(5, at => choices[number / choices.size.pow(at) % choices.size]))
+  }
+}
+
+// With two amounts as well, sides can be in dispute. Transfers out come first, since it's only
+// their order among themselves that matters to pairing.
+test "so do all transfers out and in, five between them, with two amounts and those references" {
+  amounts: [Cents; 2] = [1, 2]
+  sides = Reference.all.flat_map(reference => amounts.map(cents => (cents, reference)))
+  out_count = each(2, 3)
+  for number in 0..sides.size.pow(5) {
+    expect_report(List.filled_by(5, at => {
+      (cents, reference) = sides[number / sides.size.pow(at) % sides.size]
+      (fund, flow): (Fund, Flow) = if at < out_count {
+        (:general, :to(:water))
+      } else {
+        (:water, :from(:general))
+      }
+
+      Row { fund, flow, function: :north, department: :north, cents, reference }
+    }))
   }
 }
 
