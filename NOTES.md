@@ -1,8 +1,7 @@
 # Notes
 
 ## Open questions about the spec
-1. **Should two sides with the same reference be eliminated if their amounts or funds disagree?** Here, no. The ticket on references says to pair and eliminate them, but rule 3 below, which is from SPEC.md, forbids it, and unequal amounts would break rules 2 and 6 too. So out "A" of $100 and in "A" of $90 stay in the consolidated figures, as an exception whose amounts differ.
-2. **Should such a side then be kept from pairing with another?** Here, no, as what's left is paired whatever its references, and rule 4 asks for that too. So if there's also an in "B" of $100, it's paired with out "A", and the exception has only in "A".
+None.
 
 ## Rules that must always hold
 1. A fund's total is exactly the sum of its line items, with its transfers included. Its functions and departments add up to it.
@@ -17,13 +16,14 @@
 10. Every matched pair is in the eliminations of exactly one group, or the town, and nothing else is.
 11. Grouping never changes revenue, expenses or net: a group's are the sums of its funds'.
 12. Items with no references are paired by their order alone: each transfer out, in order, takes the earliest matching transfer in that's still free.
-13. References never change a fund's own figures.
+13. References never change a fund's own figures, or the town's six totals.
 
 ## Other rules
 - A mismatch is between the same two funds. Sides that disagree about a fund are listed as two unmatched transfers.
 - A fund's matched transfer to itself is eliminated. In a combining statement, the group that lists the fund eliminates it.
 - Transfers match one to one. Two installments of $250 don't match one receipt of $500, and -$500 doesn't match $500.
-- Matching sides with the same reference are paired first. Each transfer out, in order, takes the earliest matching transfer in with its reference that's still free. What's left is then paired in the same way, whatever its references. Pairs are listed in order of their transfers out, however they were found.
+- Pairing has three rounds: the matching sides that share a reference, then the sides that aren't disputed, and last all that's left. In each, each transfer out, in order, takes the earliest matching transfer in that's still free. Pairs are listed in order of their transfers out, however they were found.
+- A transfer out and a transfer in that are both free after the first round, and have the same sender, receiver and reference, are each disputed. So are any other such sides, however many there are. They're never eliminated against each other, but each may pair with another side that matches it.
 - A reference stays with its item wherever the line is shown. An empty one counts as none, and one on revenue or an expense plays no part in pairing.
 - Among equal transfers that references don't settle, it's the later ones that become exceptions. Function and department play no part in matching, so references and the order of the items can decide which department keeps an unmatched transfer in the consolidated figures.
 - Names, account codes and references are compared exactly, so "Water" and "water" are two funds, or two groups, and a reference of one space isn't empty. A group may share its name with a fund.

@@ -73,7 +73,10 @@ for exception in roll_up(months, classify).exceptions {
 }
 ```
 
-Sides with the same reference are paired first, and what's left is then paired in order, whatever its references. References are compared exactly. An empty one, which is the default, counts as none.
+References are compared exactly. An empty one, which is the default, counts as none. Pairing has three rounds, and in each, each transfer out, in order, takes the earliest matching transfer in that's still free.
+1. Matching sides that share a reference are paired. A transfer out and a transfer in that are both still free, and have the same sender, receiver and reference, are each *disputed*: they belong together, but their amounts differ.
+2. The free sides that aren't disputed are paired with each other, whatever their references.
+3. All that's left is paired, disputed or not.
 
 A reference only chooses among sides that match. Two sides whose amounts or funds disagree are never eliminated against each other, even if they share one.
 
@@ -125,7 +128,7 @@ These hold for every report. The claims are in report.stet.
 These hold for any items, if the classifier just looks each code up in a Map, your chart of accounts. The claims are in proved.stet, budget_rollup.stet and report.stet.
 - `roll_up` ends without a panic, unless it runs out of memory. It gives a report if the chart has every item's code. Otherwise it lists exactly the unknown codes, each once, in order of first use.
 - A report's lines are your items, references and all, under their positions, each with the class that the chart gives it.
-- Pairing has two rounds: first the matching sides that share a reference, and then all that's left, whatever its references. In each round, each transfer out, in order, takes the earliest matching transfer in that's still free. The pairs are listed in order of their transfers out.
+- Pairing has three rounds: first the matching sides that share a reference, then the sides that aren't disputed, and last all that's left. In each round, each transfer out, in order, takes the earliest matching transfer in that's still free. The pairs are listed in order of their transfers out.
 - If no item has a reference, order alone settles the pairs, as in the second round.
 - Adding, removing or changing references changes no figure of a fund, or of its functions and departments.
 - The same items give the same report, down to the order of every entry, as long as the chart's answers for their codes are the same. The proof compares Maps by their entries and order, which is all that a caller can see.
@@ -153,6 +156,6 @@ A classifier that edits a variable outside itself, changes your chart through a 
 - That references don't change the consolidated `totals`, though they can change which function or department keeps a transfer.
 - Which groups are their own ancestors, and that `combine` ends without a panic.
 - The wording of `UnknownAccounts` and `BadGroups`, the demo, and that 200,000 items give the right totals, and statements of the right size.
-- That the work grows in step with the budget. In each of seven shapes of report, three of them with a reference on every item, and four of groups, up to a chain 100,000 deep, 200,000 items may take at most 8 times as long as 50 budgets of 4,000. Nothing checks the time itself, or the memory.
+- That the work grows in step with the budget. In each of nine shapes of report, five of them with a reference on every item and two with every item disputed, and four of groups, up to a chain 100,000 deep, 200,000 items may take at most 8 times as long as 50 budgets of 4,000. Nothing checks the time itself, or the memory.
 
-The tests also compare whole reports with a slow version, on generated budgets, on every list of four transfers of two amounts between two funds, and on every list of five equal transfers with two references or none. They compare statements and their failures with one too, on generated groups and on every way to nest four.
+The tests also compare whole reports with a slow version, on generated budgets, on every list of four transfers of two amounts between two funds, on every list of five equal transfers with two references or none, and on five transfers with those references and two amounts, two or three of them out. They compare statements and their failures with one too, on generated groups and on every way to nest four.

@@ -18,8 +18,9 @@ fn received_by(line: Line) -> Transfer? {
   Transfer { from, to: line.item.fund, cents: line.item.cents }
 }
 
-// Pairs the matching sides that share a reference, and then whichever others match. A reference
-// only chooses among sides that match, since eliminating any others would hide a mistake.
+// Pairs the matching sides that share a reference, then those that aren't disputed, and last
+// whichever others match. A reference only chooses among sides that match, since eliminating any
+// others would hide a mistake.
 pub fn pair_up(lines: Lines) -> List<Pair> {
   claim every pair in result { pair.is_match_in(lines) }
   claim share_no_line(result)
@@ -35,14 +36,53 @@ pub fn pair_up(lines: Lines) -> List<Pair> {
   claim if are_numbered(lines) { are_first_choices(result, lines) }
 
   by_reference = pair_within_batches(lines, (_, line) => reference_of(line))
-  paired = positions_in(by_reference)
-  by_order = pair_within_batches(lines, (position, _) => {
-    if paired.has(position) { none } else { "" }
-  })
+  settled = positions_in(by_reference)
+  disputed = disputed_among(lines, settled)
+  undisputed =
+    pair_in_order(lines, position => not settled.has(position) and not disputed.has(position))
 
-  var pairs = by_reference + by_order
+  // Any two sides that still match include a disputed one.
+  var pairs = by_reference + undisputed
+  if not disputed.is_empty() {
+    paired = positions_in(pairs)
+    pairs += pair_in_order(lines, position => not paired.has(position))
+  }
+
   pairs.sort_by_int(pair => pair.out_position)
   pairs
+}
+
+fn pair_in_order(lines: Lines, takes_part: fn(Int) -> Bool) -> List<Pair> {
+  pair_within_batches(lines, (position, _) => if takes_part(position) { "" } else { none })
+}
+
+// What a side says of its journal entry, apart from the amount.
+data Entry { from: Text, to: Text, reference: Text }
+
+fn entry_of(line: Line) -> Entry? {
+  reference = try reference_of(line)
+  transfer = try (sent_by(line) else received_by(line))
+  Entry { from: transfer.from, to: transfer.to, reference }
+}
+
+// The positions of the sides that aren't settled, and whose entry has an opposite side that isn't
+// either.
+fn disputed_among(lines: Lines, settled: Set<Int>) -> Set<Int> {
+  var sent = Set<Entry>(), received = Set<Entry>()
+  for position, line in lines {
+    if settled.has(position) { continue }
+    entry = entry_of(line) else continue
+    if line.class.kind is :transfer_out(_) { sent.add(entry) } else { received.add(entry) }
+  }
+
+  var disputed = Set<Int>()
+  for position, line in lines {
+    if settled.has(position) { continue }
+    entry = entry_of(line) else continue
+    if sent.has(entry) and received.has(entry) { disputed.add(position) }
+  }
+
+  disputed
 }
 
 fn reference_of(line: Line) -> Text? {

@@ -22,6 +22,8 @@ type Shape =
   | references_in_reverse
   | one_shared_reference
   | no_shared_reference
+  | every_side_disputed
+  | two_large_disputes
 
 type Grouping = three_levels | a_group_for_each_fund | one_deep_chain | one_long_cycle
 
@@ -62,6 +64,14 @@ fn referenced(count: Int, number_at: fn(Int) -> Int) -> List<LineItem> {
   items
 }
 
+// Makes `count` transfers that all match, although no two sides with the same reference do. There
+// are `reference_count` references, which has to be an even number.
+fn disputed(count: Int, reference_count: Int) -> List<LineItem> {
+  var items = referenced(count, at => (at + at / count) % reference_count)
+  for at in 0..items.size { items[at].cents += at % 2 }
+  items
+}
+
 fn expenses(count: Int) -> List<LineItem> {
   List.filled_by(2 * count, n => {
     LineItem { fund: "Fund {n % 40}", account: "function{n % 13} Department {n % 101}", cents: 7 }
@@ -79,6 +89,8 @@ fn verify(shape: Shape, count: Int) -> Int {
     :references_in_reverse => (referenced(count, at => min(at, 2 * count - 1 - at)), count, 0, 0)
     :one_shared_reference => (referenced(count, _ => 0), count, 0, 0)
     :no_shared_reference => (referenced(count, at => at), count, 0, 0)
+    :every_side_disputed => (disputed(count, count), count, 0, 0)
+    :two_large_disputes => (disputed(count, 2), count, 0, 0)
   }
 
   started = unix.Process.read_clock(:thread)
