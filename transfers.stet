@@ -1,4 +1,6 @@
 // Pairs each transfer out with a transfer in that matches it.
+part proofs/transfers_rounds
+
 import ./lines { Line, Lines, are_numbered }
 
 // A movement of money, as either of its sides describes it. Two sides match if they describe the
@@ -41,18 +43,30 @@ pub fn pair_up(lines: Lines) -> List<Pair> {
   undisputed =
     pair_in_order(lines, position => not settled.has(position) and not disputed.has(position))
 
+  paired = settled.union(positions_in(undisputed))
+
   // Any two sides that still match include a disputed one.
-  var pairs = by_reference + undisputed
-  if not disputed.is_empty() {
-    paired = positions_in(pairs)
-    pairs += pair_in_order(lines, position => not paired.has(position))
+  rest = if disputed.is_empty() {
+    List<Pair>()
+  } else {
+    pair_in_order(lines, position => not paired.has(position))
   }
 
+  prove every position: Int {
+    paired.has(position) == (is_paired(by_reference, position) or is_paired(undisputed, position))
+  }
+
+  prove is_round(rest, lines, (sent, received) => not paired.has(sent) and not paired.has(received))
+  spec rounds = (by_reference, undisputed, rest)
+  var pairs = by_reference + undisputed + rest
   pairs.sort_by_int(pair => pair.out_position)
+  proof rounds_give_first_choices(pairs, rounds.0, rounds.1, rounds.2, disputed, lines)
   pairs
 }
 
 fn pair_in_order(lines: Lines, takes_part: fn(Int) -> Bool) -> List<Pair> {
+  claim is_round(result, lines, (sent, received) => takes_part(sent) and takes_part(received))
+
   pair_within_batches(lines, (position, _) => if takes_part(position) { "" } else { none })
 }
 
@@ -68,8 +82,34 @@ fn entry_of(line: Line) -> Entry? {
 // The positions of the sides that aren't settled, and whose entry has an opposite side that isn't
 // either.
 fn disputed_among(lines: Lines, settled: Set<Int>) -> Set<Int> {
+  claim every position: Int {
+    result.has(position)
+      == (not settled.has(position) and any other, _ in lines {
+        not settled.has(other)
+          and (share_an_entry(position, other, lines) or share_an_entry(other, position, lines))
+      })
+  }
+
   var sent = Set<Entry>(), received = Set<Entry>()
   for position, line in lines {
+    invariant every entry in sent {
+      any other, side in lines {
+        not settled.has(other) and entry_of(side) == entry and side.class.kind is :transfer_out(_)
+      }
+    }
+
+    invariant every entry in received {
+      any other, side in lines {
+        not settled.has(other) and entry_of(side) == entry and side.class.kind is :transfer_in(_)
+      }
+    }
+
+    invariant every done, side in lines {
+      if not _rest.has(done) and not settled.has(done) and entry_of(side) is some(entry) {
+        if side.class.kind is :transfer_out(_) { sent.has(entry) } else { received.has(entry) }
+      }
+    }
+
     if settled.has(position) { continue }
     entry = entry_of(line) else continue
     if line.class.kind is :transfer_out(_) { sent.add(entry) } else { received.add(entry) }
@@ -77,6 +117,16 @@ fn disputed_among(lines: Lines, settled: Set<Int>) -> Set<Int> {
 
   var disputed = Set<Int>()
   for position, line in lines {
+    invariant every done: Int {
+      disputed.has(done)
+        == (lines.get(done) is some(side)
+          and not _rest.has(done)
+          and not settled.has(done)
+          and entry_of(side) is some(entry)
+          and sent.has(entry)
+          and received.has(entry))
+    }
+
     if settled.has(position) { continue }
     entry = entry_of(line) else continue
     if sent.has(entry) and received.has(entry) { disputed.add(position) }
@@ -298,17 +348,22 @@ pub spec fn is_paired_by_reference(pairs: [Pair], position: Int, lines: Lines) -
   }
 }
 
-// The two sides have the same sender, receiver and reference, and yet no reference paired either.
+// They're a transfer out and a transfer in with the same sender, receiver and reference.
+pub spec fn share_an_entry(out_position: Int, in_position: Int, lines: Lines) -> Bool {
+  lines.get(out_position) is some(sent)
+    and lines.get(in_position) is some(received)
+    and name_each_other(sent, received)
+    and share_a_reference(out_position, in_position, lines)
+}
+
+// The two sides belong together, and yet no reference paired either.
 pub spec fn are_in_dispute(
   out_position: Int,
   in_position: Int,
   pairs: [Pair],
   lines: Lines,
 ) -> Bool {
-  lines.get(out_position) is some(sent)
-    and lines.get(in_position) is some(received)
-    and name_each_other(sent, received)
-    and share_a_reference(out_position, in_position, lines)
+  share_an_entry(out_position, in_position, lines)
     and not is_paired_by_reference(pairs, out_position, lines)
     and not is_paired_by_reference(pairs, in_position, lines)
 }
@@ -395,6 +450,22 @@ spec fn match_in_a_batch(
     and are_matched(sent, received)
     and batch_of(out_position, sent) is some(batch)
     and batch_of(in_position, received) == batch
+}
+
+// These are the pairs that one round makes, if `may_pair` says which two positions it may pair.
+spec fn is_round(pairs: [Pair], lines: Lines, may_pair: fn(Int, Int) -> Bool) -> Bool {
+  (every pair in pairs {
+    pair.is_match_in(lines) and may_pair(pair.out_position, pair.in_position)
+  })
+    and share_no_line(pairs)
+    and every out_position, sent in lines {
+      every in_position, received in lines {
+        if are_matched(sent, received) and may_pair(out_position, in_position) {
+          (is_paired(pairs, out_position) or is_paired(pairs, in_position))
+            and if are_numbered(lines) { has_one_as_early_as(pairs, out_position, in_position) }
+        }
+      }
+    }
 }
 
 spec fn has_one_as_early_as(pairs: [Pair], out_position: Int, in_position: Int) -> Bool {
