@@ -17,6 +17,7 @@ pub type Report {
   pub readonly funds: Map<Text, Rollup>,  // Each fund's own figures, with all of its transfers.
   pub readonly consolidated: Rollup,  // The whole town's figures, without the eliminated transfers.
   pub readonly eliminated: List<Pair>,
+  pub readonly doubtful: List<Pair>,  // The eliminated pairs that their references speak against.
   // Every transfer that's still in the consolidated figures.
   pub readonly exceptions: List<Exception>,
 }
@@ -121,5 +122,5 @@ internal fn Report.of(take lines: Lines) -> Report {
   proof figure_consolidates(lines, funds, eliminated, consolidated, :revenue)
   proof figure_consolidates(lines, funds, eliminated, consolidated, :expenses)
   proof figure_consolidates(lines, funds, eliminated, consolidated, :net)
-  Report { lines, funds, consolidated, eliminated, exceptions }
+  Report { lines, funds, consolidated, eliminated, doubtful: [], exceptions }
 }

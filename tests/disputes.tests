@@ -21,6 +21,21 @@ fn expect_exception(report: Report, problem: Problem, outs: [Int], ins: [Int]) {
   expect exception.transfers_out.keys() == outs and exception.transfers_in.keys() == ins
 }
 
+test "two wrong amounts that cancel are eliminated, and both pairs are doubtful" {
+  items = [sent(100, "A"), received(90, "A"), sent(90, "B"), received(100, "B")]
+  report = roll_up(items, classify)
+  expect positions(report.eliminated) == [(0, 3), (2, 1)] and report.doubtful == report.eliminated
+  expect report.exceptions.is_empty() and report.consolidated.lines.is_empty()
+}
+
+test "a month that was posted in place of another is doubtful, unless it has no reference" {
+  last = each("Jan", "Mar", "")
+  items = [sent(100, "Jan"), sent(100, "Feb"), received(100, "Jan"), received(100, last)]
+  report = roll_up(items, classify)
+  expect positions(report.eliminated) == [(0, 2), (1, 3)] and report.exceptions.is_empty()
+  expect positions(report.doubtful) == if last == "" { [] } else { [(1, 3)] }
+}
+
 const short_january: List<LineItem> = [
   sent(100, "Jan"),
   received(90, "Jan"),
@@ -30,7 +45,7 @@ const short_january: List<LineItem> = [
 
 test "a wrong amount points to its own month" {
   report = roll_up(short_january, classify)
-  expect positions(report.eliminated) == [(2, 3)]
+  expect positions(report.eliminated) == [(2, 3)] and report.doubtful.is_empty()
   expect_exception(report, :amounts_differ, outs: [0], ins: [1])
   expect report.consolidated.totals.total == 190
 }
@@ -38,7 +53,7 @@ test "a wrong amount points to its own month" {
 test "so does a wrong amount on the transfer out" {
   items = [received(100, "Jan"), sent(90, "Jan"), received(100, "Feb"), sent(100)]
   report = roll_up(items, classify)
-  expect positions(report.eliminated) == [(3, 2)]
+  expect positions(report.eliminated) == [(3, 2)] and report.doubtful.is_empty()
   expect_exception(report, :amounts_differ, outs: [1], ins: [0])
 }
 
@@ -58,23 +73,23 @@ test "a combining statement points to the same month" {
   expect statement.town_eliminations.pairs.is_empty()
 }
 
-test "a disputed side is still paired if nothing else takes its match" {
+test "a disputed side is still paired if nothing else takes its match, and the pair is doubtful" {
   report = roll_up([sent(100, "A"), received(90, "A"), received(100, each("", "B"))], classify)
-  expect positions(report.eliminated) == [(0, 2)]
+  expect positions(report.eliminated) == [(0, 2)] and report.doubtful == report.eliminated
   expect_exception(report, :no_transfer_out, outs: [], ins: [1])
 }
 
 test "a side that was paired by its reference disputes nothing" {
   items = [sent(90, "A"), received(90, "A"), sent(100, "A"), sent(100, "B"), received(100)]
   report = roll_up(items, classify)
-  expect positions(report.eliminated) == [(0, 1), (2, 4)]
+  expect positions(report.eliminated) == [(0, 1), (2, 4)] and report.doubtful.is_empty()
   expect_exception(report, :no_transfer_in, outs: [3], ins: [])
 }
 
 test "nor does a side with another receiver" {
   elsewhere = LineItem { ..received(90, "A"), fund: "Water" }
   report = roll_up([sent(100, "A"), sent(100, "B"), received(100), elsewhere], classify)
-  expect positions(report.eliminated) == [(0, 2)]
+  expect positions(report.eliminated) == [(0, 2)] and report.doubtful.is_empty()
   expect report.exceptions.map(each => (each.from, each.to))
     == [("General", "Roads"), ("General", "Water")]
   expect report.exceptions.map(each => (each.transfers_out.keys(), each.transfers_in.keys()))
