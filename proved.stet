@@ -8,8 +8,8 @@ import ./order { distinct }
 import ./report { Report }
 import ./totals { FunctionRollup, Rollup, Totals }
 import ./transfers {
-  Pair, are_first_choices, is_disputed, is_paired_by_reference, round_of, share_a_reference,
-  share_no_line,
+  Pair, are_first_choices, is_disputed, is_paired, is_paired_by_reference, share_an_entry, round_of,
+  share_a_reference, share_no_line,
 }
 
 // The claims on Report leave nothing open. Two reports of the same lines agree in every field, and
@@ -23,6 +23,28 @@ pub proof fn lines_determine_the_report(a: Report, b: Report) {
   same_pairs(a, b)
   same_rollup(a.consolidated, b.consolidated)
   same_exceptions(a, b)
+}
+
+// A journal entry that was posted with two different amounts never vanishes without a word. Each of
+// its sides is in an exception or a doubtful pair, whatever other items it happens to match.
+pub proof fn wrong_amounts_are_shown(report: Report, out_position: Int, in_position: Int) {
+  spec lines = report.lines
+
+  require share_an_entry(out_position, in_position, lines)
+  require lines[out_position].item.cents != lines[in_position].item.cents
+  require every position, line in lines {
+    position == out_position
+      or position == in_position
+      or line.item.reference != lines[out_position].item.reference
+  }
+
+  claim is_pointed_out(out_position, report) and is_pointed_out(in_position, report)
+}
+
+pub spec fn is_pointed_out(position: Int, report: Report) -> Bool {
+  is_paired(report.doubtful, position) or any exception in report.exceptions {
+    exception.transfers_out.has(position) or exception.transfers_in.has(position)
+  }
 }
 
 // References never change a fund's own figures, whether they're added, removed or changed.

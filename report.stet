@@ -68,6 +68,9 @@ pub type Report {
     are_earliest_first(@eliminated, @lines)
   }
 
+  // Every pair that its references speak against is listed as doubtful, and nothing else is.
+  claim @doubtful == @eliminated.filter(pair => pair.is_doubtful(@eliminated, @lines))
+
   // The consolidated total is the funds' totals, less each matched transfer once from each side.
   claim @consolidated.totals.total
     == @funds.values().sum(fund => fund.totals.total)

@@ -374,6 +374,17 @@ pub spec fn is_disputed(position: Int, pairs: [Pair], lines: Lines) -> Bool {
   }
 }
 
+// Either side was disputed, or both have references and these differ.
+pub spec fn Pair.is_doubtful(self, pairs: [Pair], lines: Lines) -> Bool {
+  is_disputed(@out_position, pairs, lines)
+    or is_disputed(@in_position, pairs, lines)
+    or (lines.get(@out_position) is some(sent)
+      and lines.get(@in_position) is some(received)
+      and sent.item.reference != ""
+      and received.item.reference != ""
+      and sent.item.reference != received.item.reference)
+}
+
 // The first round in which these two sides may be paired.
 pub spec fn round_of(out_position: Int, in_position: Int, pairs: [Pair], lines: Lines) -> Int {
   if share_a_reference(out_position, in_position, lines) { return 1 }

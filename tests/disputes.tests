@@ -96,6 +96,10 @@ test "nor does a side with another receiver" {
     == [([1], []), ([], [3])]
 }
 
+fn in_exceptions(report: Report) -> List<Int> {
+  report.exceptions.flat_map(each => each.transfers_out.keys() + each.transfers_in.keys())
+}
+
 // How a month's transfer of 100 was posted. Only `short` is a mistake.
 type Month = right | no_reference_out | no_reference_in | no_references | short
 
@@ -122,7 +126,29 @@ test "the exception has both sides of each month that's short, and no others" (
   var rng = random.new(seed)
   rng.shuffle(edit items)
   report = roll_up(items, classify)
-  listed = report.exceptions.flat_map(each => each.transfers_out.keys() + each.transfers_in.keys())
-  expect listed.sorted()
+  expect in_exceptions(report).sorted()
     == report.lines.filter((_, line) => short_months.has(line.item.reference)).keys()
+}
+
+// The amounts that each fund posted for a month. There are few, so that mistakes often cancel.
+type Amount = Int where 1 <= it <= 2
+type Postings = List<Amount> where it.size <= 2
+
+test "the report points out each month whose two funds disagree, and no others" (
+  months: List<(Postings, Postings)>,
+  seed: Int,
+) {
+  var items = List<LineItem>(), wrong_months = Set<Text>()
+  for number, (outs, ins) in months {
+    name = "Month {number}"
+    items.extend(outs.map(cents => sent(cents, name)) + ins.map(cents => received(cents, name)))
+    if outs.sorted() != ins.sorted() { wrong_months.add(name) }
+  }
+
+  var rng = random.new(seed)
+  rng.shuffle(edit items)
+  report = roll_up(items, classify)
+  shown =
+    in_exceptions(report) + report.doubtful.flat_map(pair => [pair.out_position, pair.in_position])
+  expect Set.of(shown.map(position => items[position].reference)) == wrong_months
 }

@@ -90,7 +90,8 @@ fn pair_round(edit pairs: List<(Int, Int)>, rows: [Row], may_pair: fn(Int, Int) 
   }
 }
 
-fn model_pairs(rows: [Row]) -> List<(Int, Int)> {
+// All of the pairs, and the doubtful ones.
+fn model_pairs(rows: [Row]) -> (List<(Int, Int)>, List<(Int, Int)>) {
   var pairs = List<(Int, Int)>(), disputed = List<Int>()
   pair_round(edit pairs, rows, (i, j) => share_a_reference(rows[i], rows[j]))
   for i, sent in rows {
@@ -102,7 +103,14 @@ fn model_pairs(rows: [Row]) -> List<(Int, Int)> {
 
   pair_round(edit pairs, rows, (i, j) => not disputed.has(i) and not disputed.has(j))
   pair_round(edit pairs, rows, (_, _) => true)
-  pairs.sorted()
+  pairs.sort()
+
+  doubtful = pairs.filter(((i, j)) => {
+    both_have_one = rows[i].reference != :blank and rows[j].reference != :blank
+    disputed.has(i) or disputed.has(j) or (both_have_one and rows[i].reference != rows[j].reference)
+  })
+
+  (pairs, doubtful)
 }
 
 // An exception, with the positions of its lines.
@@ -164,8 +172,9 @@ fn expect_report(rows: [Row]) {
     expect_rollup(fund, rows, positions.filter(at => rows[at].fund.name == name))
   }
 
-  pairs = model_pairs(rows)
+  (pairs, doubtful) = model_pairs(rows)
   expect report.eliminated.map(pair => (pair.out_position, pair.in_position)) == pairs
+  expect report.doubtful.map(pair => (pair.out_position, pair.in_position)) == doubtful
 
   left = positions.filter(at => is_free(at, pairs))
   expect_rollup(report.consolidated, rows, left)
@@ -242,6 +251,7 @@ test "references change no fund's figures, and none of the town's totals" (entri
   rows = rows_of(entries)
   report = report_on(rows)
   plain = report_on(rows.map(row => Row { ..row, reference: :blank }))
+  expect plain.doubtful.is_empty()
   expect report.consolidated.totals == plain.consolidated.totals
   expect report.funds.map((name, fund) => "{name} {fund.totals} {fund.functions}")
     == plain.funds.map((name, fund) => "{name} {fund.totals} {fund.functions}")
