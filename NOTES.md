@@ -15,8 +15,9 @@ None.
 9. A combining statement ties out in all six figures. A group's own funds plus the groups directly beneath it, less its eliminations, equal the group. The top groups, less the town's eliminations, equal the consolidated figures.
 10. Every matched pair is in the eliminations of exactly one group, or the town, and nothing else is.
 11. Grouping never changes revenue, expenses or net: a group's are the sums of its funds'.
-12. Items with no references are paired by their order alone: each transfer out, in order, takes the earliest matching transfer in that's still free.
+12. If no item has a reference, items are paired by their order alone: each transfer out, in order, takes the earliest matching transfer in that's still free. No pair is doubtful then.
 13. References never change a fund's own figures, or the town's six totals.
+14. Every eliminated pair that the references speak against is listed as doubtful, and nothing else is. They speak against it if either side was disputed, or if both sides have references and these differ.
 
 ## Other rules
 - A mismatch is between the same two funds. Sides that disagree about a fund are listed as two unmatched transfers.

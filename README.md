@@ -48,6 +48,7 @@ demo/main.stet prints a fuller report, with a mismatched transfer, and a combini
 | `funds` | A `Rollup` for each fund, with all of its transfers |
 | `consolidated` | A `Rollup` for the town, without the eliminated transfers |
 | `eliminated` | Each matched pair: its funds, its amount and the positions of its two items |
+| `doubtful` | The eliminated pairs that their references speak against, in the same order. See [Doubtful pairs](#doubtful-pairs) |
 | `exceptions` | For each sender and receiver, the `transfers_out` and `transfers_in` that are left, and a `problem()`: `no_transfer_in`, `no_transfer_out` or `amounts_differ` |
 | `lines` | Every item with its class, under its position in your list, from 0 |
 
@@ -79,6 +80,29 @@ References are compared exactly. An empty one, which is the default, counts as n
 3. All that's left is paired, disputed or not.
 
 A reference only chooses among sides that match. Two sides whose amounts or funds disagree are never eliminated against each other, even if they share one.
+
+### Doubtful pairs
+A report with no exceptions can still have mistakes in it, so read `doubtful` too. A pair is *doubtful* if either side was disputed, or if both sides have references and these differ. Here Roads posted January twice, and missed February:
+
+```stet
+posted = roll_up([
+  LineItem { fund: "General", account: "5903", cents: 100, reference: "Jan" },
+  LineItem { fund: "General", account: "5903", cents: 100, reference: "Feb" },
+  LineItem { fund: "Roads", account: "4901", cents: 100, reference: "Jan" },
+  LineItem { fund: "Roads", account: "4901", cents: 100, reference: "Jan" },
+], classify)
+
+// Prints "Check item 1 (Feb) against item 3 (Jan)".
+for pair in posted.doubtful {
+  sent = posted.lines[pair.out_position].item.reference
+  received = posted.lines[pair.in_position].item.reference
+  Console.print("Check item {pair.out_position} ({sent}) against item {pair.in_position} ({received})")
+}
+```
+
+Doubtful pairs are in order of their transfers out. Their sides match, so they're still eliminated, are still in `eliminated`, and aren't exceptions. A combining statement treats them like any other pair, and has no list of its own.
+
+A side with no reference can still hide a missed month. If the last item above had none, it would be paired with February's, and nothing would be doubtful.
 
 ## Groups of funds
 `combine` turns a report and a list of groups into a combining statement. It doesn't ask the classifier again, or change the report. To carry on from the example above, import `Group` and `combine` too:
@@ -121,6 +145,7 @@ These hold for every report. The claims are in report.stet.
 - The consolidated total is the sum of the fund totals, minus each eliminated transfer once from each side.
 - Two items are eliminated only if they're a transfer out and a transfer in that name each other's funds with equal amounts, whatever their references. No item is in two pairs, and every item that's in none stays in the consolidated figures.
 - No two sides that match are left in the consolidated figures.
+- The doubtful pairs are exactly the eliminated pairs that have a disputed side, or two references that differ, in the same order.
 - Every transfer that's left is on the exceptions list, together with all that's left from the same sender to the same receiver. Nothing else is on the list, which is in order of first lines.
 - An exception's `problem()` describes what's left between its two funds after pairing. `no_transfer_in` means that only transfers out are left, and `no_transfer_out` that only transfers in are. `amounts_differ` means that both are left, and that no amount out equals an amount in.
 - The consolidated revenue, expenses and net each equal the sum of the funds'.
@@ -129,7 +154,8 @@ These hold for any items, if the classifier just looks each code up in a Map, yo
 - `roll_up` ends without a panic, unless it runs out of memory. It gives a report if the chart has every item's code. Otherwise it lists exactly the unknown codes, each once, in order of first use.
 - A report's lines are your items, references and all, under their positions, each with the class that the chart gives it.
 - Pairing has three rounds: first the matching sides that share a reference, then the sides that aren't disputed, and last all that's left. In each round, each transfer out, in order, takes the earliest matching transfer in that's still free. The pairs are listed in order of their transfers out.
-- If no item has a reference, order alone settles the pairs, as in the second round.
+- If no item has a reference, order alone settles the pairs, as in the second round, and none is doubtful.
+- If a transfer out and a transfer in have the same sender and receiver, different amounts, and a reference that no other item has, each is in an exception or a doubtful pair.
 - Adding, removing or changing references changes no figure of a fund, or of its functions and departments.
 - The same items give the same report, down to the order of every entry, as long as the chart's answers for their codes are the same. The proof compares Maps by their entries and order, which is all that a caller can see.
 
@@ -154,6 +180,7 @@ A classifier that edits a variable outside itself, changes your chart through a 
 - That `roll_up` classifies the items just once, and that each question counted by the proof is one call to your classifier, with no others.
 - Classifiers that use a port, including one whose answers change and one that fails.
 - That references don't change the consolidated `totals`, though they can change which function or department keeps a transfer.
+- That if every transfer has a reference, the exceptions and doubtful pairs show exactly the references whose two funds disagree.
 - Which groups are their own ancestors, and that `combine` ends without a panic.
 - The wording of `UnknownAccounts` and `BadGroups`, the demo, and that 200,000 items give the right totals, and statements of the right size.
 - That the work grows in step with the budget. In each of nine shapes of report, five of them with a reference on every item and two with every item disputed, and four of groups, up to a chain 100,000 deep, 200,000 items may take at most 8 times as long as 50 budgets of 4,000. Nothing checks the time itself, or the memory.

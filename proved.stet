@@ -8,8 +8,8 @@ import ./order { distinct }
 import ./report { Report }
 import ./totals { FunctionRollup, Rollup, Totals }
 import ./transfers {
-  Pair, are_first_choices, is_disputed, is_paired, is_paired_by_reference, share_an_entry, round_of,
-  share_a_reference, share_no_line,
+  Pair, are_first_choices, are_in_dispute, is_disputed, is_paired, is_paired_by_reference,
+  share_an_entry, round_of, share_a_reference, share_no_line,
 }
 
 // The claims on Report leave nothing open. Two reports of the same lines agree in every field, and
@@ -39,6 +39,30 @@ pub proof fn wrong_amounts_are_shown(report: Report, out_position: Int, in_posit
   }
 
   claim is_pointed_out(out_position, report) and is_pointed_out(in_position, report)
+
+  prove every pair in report.eliminated {
+    if share_a_reference(pair.out_position, pair.in_position, lines) {
+      lines[pair.out_position].item.reference != lines[out_position].item.reference
+    }
+  }
+
+  prove are_in_dispute(out_position, in_position, report.eliminated, lines)
+  disputed_side_is_shown(out_position, report)
+  disputed_side_is_shown(in_position, report)
+}
+
+proof fn disputed_side_is_shown(position: Int, report: Report) {
+  require is_disputed(position, report.eliminated, report.lines)
+  claim is_pointed_out(position, report)
+
+  if report.eliminated.first_where(
+    pair => pair.out_position == position or pair.in_position == position
+  ) is some(pair) {
+    prove report.doubtful.has(pair)
+  } else {
+    prove report.lines.has(position)
+    prove report.consolidated.lines.get(position) == report.lines[position]
+  }
 }
 
 pub spec fn is_pointed_out(position: Int, report: Report) -> Bool {

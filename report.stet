@@ -8,7 +8,7 @@ import ./lines { Line, Lines, are_numbered }
 import ./order { distinct }
 import ./totals { FunctionRollup, Rollup, Totals, roll_up_funds }
 import ./transfers {
-  Pair, are_earliest_first, are_first_choices, are_listed_in_order, are_matched, eliminate,
+  Pair, Pairing, are_earliest_first, are_first_choices, are_listed_in_order, are_matched, eliminate,
   is_paired, pair_up, share_no_line,
 }
 
@@ -65,7 +65,7 @@ pub type Report {
   claim are_listed_in_order(@eliminated)
   claim if are_numbered(@lines) { are_first_choices(@eliminated, @lines) }
   claim if are_numbered(@lines) and every _, line in @lines { line.item.reference == "" } {
-    are_earliest_first(@eliminated, @lines)
+    are_earliest_first(@eliminated, @lines) and @doubtful.is_empty()
   }
 
   // Every pair that its references speak against is listed as doubtful, and nothing else is.
@@ -99,7 +99,7 @@ internal fn Report.of(take lines: Lines) -> Report {
   claim identical(result.lines, old lines)
 
   funds = roll_up_funds(lines)
-  eliminated = pair_up(lines)
+  Pairing { pairs: eliminated, doubtful } = pair_up(lines)
   remaining = eliminate(lines, eliminated)
   exceptions = list_exceptions(remaining)
   consolidated = Rollup.of(remaining)
@@ -125,5 +125,5 @@ internal fn Report.of(take lines: Lines) -> Report {
   proof figure_consolidates(lines, funds, eliminated, consolidated, :revenue)
   proof figure_consolidates(lines, funds, eliminated, consolidated, :expenses)
   proof figure_consolidates(lines, funds, eliminated, consolidated, :net)
-  Report { lines, funds, consolidated, eliminated, doubtful: [], exceptions }
+  Report { lines, funds, consolidated, eliminated, doubtful, exceptions }
 }

@@ -10,6 +10,9 @@ pub data Transfer { from: Text, to: Text, cents: Int }
 // A transfer whose sides match, and the positions of their line items.
 pub data Pair { transfer: Transfer, out_position: Int, in_position: Int }
 
+// The doubtful pairs are among the others too, and in the same order.
+pub data Pairing { pairs: List<Pair>, doubtful: List<Pair> }
+
 fn sent_by(line: Line) -> Transfer? {
   :transfer_out(to) = line.class.kind else return none
   Transfer { from: line.item.fund, to, cents: line.item.cents }
@@ -23,19 +26,20 @@ fn received_by(line: Line) -> Transfer? {
 // Pairs the matching sides that share a reference, then those that aren't disputed, and last
 // whichever others match. A reference only chooses among sides that match, since eliminating any
 // others would hide a mistake.
-pub fn pair_up(lines: Lines) -> List<Pair> {
-  claim every pair in result { pair.is_match_in(lines) }
-  claim share_no_line(result)
+pub fn pair_up(lines: Lines) -> Pairing {
+  claim every pair in result.pairs { pair.is_match_in(lines) }
+  claim share_no_line(result.pairs)
   claim every out_position, sent in lines {
     every in_position, received in lines {
       if are_matched(sent, received) {
-        is_paired(result, out_position) or is_paired(result, in_position)
+        is_paired(result.pairs, out_position) or is_paired(result.pairs, in_position)
       }
     }
   }
 
-  claim are_listed_in_order(result)
-  claim if are_numbered(lines) { are_first_choices(result, lines) }
+  claim are_listed_in_order(result.pairs)
+  claim if are_numbered(lines) { are_first_choices(result.pairs, lines) }
+  claim result.doubtful == result.pairs.filter(pair => pair.is_doubtful(result.pairs, lines))
 
   by_reference = pair_within_batches(lines, (_, line) => reference_of(line))
   settled = positions_in(by_reference)
@@ -61,7 +65,18 @@ pub fn pair_up(lines: Lines) -> List<Pair> {
   var pairs = by_reference + undisputed + rest
   pairs.sort_by_int(pair => pair.out_position)
   proof rounds_give_first_choices(pairs, rounds.0, rounds.1, rounds.2, disputed, lines)
-  pairs
+
+  doubtful = pairs.filter(pair => {
+    disputed.has(pair.out_position)
+      or disputed.has(pair.in_position)
+      or references_differ(lines[pair.out_position], lines[pair.in_position])
+  })
+
+  Pairing { pairs, doubtful }
+}
+
+fn references_differ(sent: Line, received: Line) -> Bool {
+  reference_of(sent) is some(ours) and reference_of(received) is some(theirs) and ours != theirs
 }
 
 fn pair_in_order(lines: Lines, takes_part: fn(Int) -> Bool) -> List<Pair> {

@@ -49,7 +49,7 @@ proof fn same_map<V: Copy>(a: Map<Text, V>, b: Map<Text, V>) {
 
 proof fn same_pairs(a: Report, b: Report) {
   require identical(a.lines, b.lines), are_numbered(a.lines)
-  claim identical(a.eliminated, b.eliminated)
+  claim identical(a.eliminated, b.eliminated) and identical(a.doubtful, b.doubtful)
 
   same_disputes(a.eliminated, b.eliminated, a.lines)
   prove every pair in a.eliminated { b.eliminated.has(pair) } by {

@@ -100,6 +100,12 @@ fn verify(shape: Shape, count: Int) -> Int {
   found =
     (Int(report.eliminated.size), Int(report.exceptions.size), report.consolidated.totals.total)
   if found != (pairs, exceptions, i128(total)) { panic("{shape}: wrong report, {found}") }
+
+  is_doubtful = shape is :no_shared_reference | :every_side_disputed | :two_large_disputes
+  if report.doubtful.size != if is_doubtful { count } else { 0 } {
+    panic("{shape}: {report.doubtful.size} doubtful pairs")
+  }
+
   for at, pair in report.eliminated {
     in_position = if shape is :references_in_reverse { 2 * count - 1 - at } else { count + at }
     if (pair.out_position, pair.in_position) != (at, in_position) {
