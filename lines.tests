@@ -14,7 +14,17 @@ test "equal items stay separate lines" {
 test "every unknown account is reported, once" {
   items = [item("b"), item("tax"), item("a"), item("b")]
   expect classify_items(items, only_taxes) fails UnknownAccounts { codes: ["b", "a"] }
-  expect "{UnknownAccounts { codes: ["b", "a"] }}" == "not in the chart of accounts: b, a"
+}
+
+test "the message shows a code that's blank or ends in a space" {
+  items = [item("4100 "), item(""), item("9999"), item("4100 ")]
+  _ = classify_items(items, only_taxes) catch unknown {
+    expect unknown.codes == ["4100 ", "", "9999"]
+    expect "{unknown}" == `not in the chart of accounts: "4100 ", "", "9999"`
+    return
+  }
+
+  panic("no failure")
 }
 
 data ChartIsDown {}
