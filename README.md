@@ -40,7 +40,7 @@ demo/main.stet prints a fuller report, with a mismatched transfer, and a combini
 
 ## What you pass
 - **Line items.** Income and spending are both positive, and so are both sides of a transfer. A negative amount is a refund or a reversal. An item may also have a journal `reference`.
-- **A classifier,** which gives an account code's kind, function and department. A transfer's kind names the other fund. The classifier is a `readonly fn`, so it can consult your chart of accounts but can't change it. It's asked once about each code. If it returns none for any, `roll_up` fails with `UnknownAccounts`, which lists them all. A failure of its own passes through to you.
+- **A classifier,** which gives an account code's kind, function and department. A transfer's kind names the other fund. The classifier is a `readonly fn`, so it can consult your chart of accounts but can't change it. It's asked once about each code. If it returns none for any, `roll_up` fails with `UnknownAccounts`, which lists them all. Its message puts each in double quotes, so you can see one that's blank or ends in a space. A failure of its own passes through to you.
 
 ## What you get
 | Field of `Report` | What it holds |

@@ -3,6 +3,7 @@ part proofs/groups_tree
 
 import graph { Graph }
 
+import ./messages { quoted_list }
 import ./order { distinct }
 
 // A group holds these funds, and those of all the groups beneath it. With no parent, it's directly
@@ -29,10 +30,9 @@ BadGroups is Shown {
       ("funds in no group", @ungrouped_funds),
     ]
 
-    // Names are compared exactly, so the quotes show one that's blank or ends in a space.
     kinds
       .filter(((_, names)) => not names.is_empty())
-      .map(((kind, names)) => "{kind}: {names.map(name => "\"{name}\"").join(", ")}")
+      .map(((kind, names)) => "{kind}: {quoted_list(names)}")
       .join("; ")
   }
 }

@@ -1,4 +1,5 @@
 // Line items, and what the caller's classifier says about them.
+import ./messages { quoted_list }
 import ./order { distinct, one_more_name }
 
 // One line of a budget. Income and spending are both positive, and a negative amount is a refund or
@@ -22,7 +23,7 @@ pub type Lines = Map<Int, Line>
 pub data UnknownAccounts { codes: List<Text> }
 
 UnknownAccounts is Shown {
-  fn text(self) -> Text { "not in the chart of accounts: {@codes.join(", ")}" }
+  fn text(self) -> Text { "not in the chart of accounts: {quoted_list(@codes)}" }
 }
 
 // Asks about each account code once, so that a code means the same thing throughout a report.
