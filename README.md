@@ -54,7 +54,7 @@ demo/main.stet prints a fuller report, with a mismatched transfer, and a combini
 
 A `Rollup` has `totals`, the `lines` behind them, and `functions`, each with its own `totals` and `departments`. `Totals` has `revenue`, `expenses`, `transfers_in`, `transfers_out`, their plain sum `total`, and `net`, which is money in less money out. All are cents in an `i128`, so they can't overflow.
 
-The work grows in step with the budget, and 200,000 items take about a second and 200 to 500 MB, with references or without.
+The work grows in step with the budget, and 200,000 items take about a second, with references or without, even if all are disputed. They take 200 to 350 MB with a few funds, and up to about 600 MB with a fund for each item. Longer text takes more: with a fund for each, and names, codes and references of 35 to 40 bytes, it was 850 MB.
 
 ## Journal references
 Equal transfers are paired in order, unless you say which sides go together by giving them the same `reference`. With the classifier above:
