@@ -156,7 +156,7 @@ These hold for any items, if the classifier just looks each code up in a Map, yo
 - Pairing has three rounds: first the matching sides that share a reference, then the sides that aren't disputed, and last all that's left. In each round, each transfer out, in order, takes the earliest matching transfer in that's still free. The pairs are listed in order of their transfers out.
 - If no item has a reference, order alone settles the pairs, as in the second round, and none is doubtful.
 - If a transfer out and a transfer in have the same sender and receiver, different amounts, and a reference that no other item has, each is in an exception or a doubtful pair.
-- Adding, removing or changing references changes no figure of a fund, or of its functions and departments.
+- Adding, removing or changing references changes no figure of a fund, or of its functions and departments. Nor does it change the six consolidated `totals`, though it can change which function or department keeps a transfer.
 - The same items give the same report, down to the order of every entry, as long as the chart's answers for their codes are the same. The proof compares Maps by their entries and order, which is all that a caller can see.
 
 If such a classifier fails for some codes, `roll_up` passes on its failure for the first item that has one, even if other codes are unknown. If no item has one, you still get a report whenever the chart has every code. That claim is in proved.stet.
@@ -179,7 +179,6 @@ A classifier that edits a variable outside itself, changes your chart through a 
 ## What's only tested
 - That `roll_up` classifies the items just once, and that each question counted by the proof is one call to your classifier, with no others.
 - Classifiers that use a port, including one whose answers change and one that fails.
-- That references don't change the consolidated `totals`, though they can change which function or department keeps a transfer.
 - That if every transfer has a reference, the exceptions and doubtful pairs show exactly the references whose two funds disagree.
 - Which groups are their own ancestors, and that `combine` ends without a panic.
 - The wording of `UnknownAccounts` and `BadGroups`, the demo, and that 200,000 items give the right totals, and statements of the right size.

@@ -1,15 +1,15 @@
 // Laws about `roll_up`. This file is only here for its proofs, and callers can't import it.
-part proofs/same_figures, proofs/same_report
+part proofs/same_figures, proofs/same_report, proofs/same_town
 
 import ./budget_rollup { roll_up }
 import ./exceptions { Exception }
 import ./lines { Class, Line, LineItem, Lines, UnknownAccounts, are_lines_of, are_numbered }
 import ./order { distinct }
-import ./report { Report }
+import ./report { Figure, Report, figure_in, figure_is_sum, pairs_come_off, share_of, taken_by }
 import ./totals { FunctionRollup, Rollup, Totals }
 import ./transfers {
-  Pair, are_first_choices, are_in_dispute, is_disputed, is_paired, is_paired_by_reference,
-  share_an_entry, round_of, share_a_reference, share_no_line,
+  Pair, Transfer, are_first_choices, are_in_dispute, are_matched, is_disputed, is_paired,
+  is_paired_by_reference, share_an_entry, round_of, share_a_reference, share_no_line,
 }
 
 // The claims on Report leave nothing open. Two reports of the same lines agree in every field, and
@@ -92,6 +92,30 @@ pub proof fn references_leave_the_funds_alone(a: Report, b: Report) {
     filter_ignores_references(b.lines.values(), line => line.item.fund == name)
     same_figures(fund, b.funds[name])
   }
+}
+
+// Nor do they change the town's totals, though they choose which transfers are eliminated.
+pub proof fn references_leave_the_town_alone(a: Report, b: Report) {
+  require a.lines.keys() == b.lines.keys()
+  require without_references(a.lines.values()) == without_references(b.lines.values())
+  claim a.consolidated.totals == b.consolidated.totals
+
+  same_eliminated_cents(a, b)
+  prove every figure: Figure {
+    figure_in(a.consolidated.totals, figure) == figure_in(b.consolidated.totals, figure)
+  } by {
+    town_figure_ignores_references(a, figure)
+    town_figure_ignores_references(b, figure)
+  }
+
+  prove figure_in(a.consolidated.totals, :total) == figure_in(b.consolidated.totals, :total)
+  prove figure_in(a.consolidated.totals, :revenue) == figure_in(b.consolidated.totals, :revenue)
+  prove figure_in(a.consolidated.totals, :expenses) == figure_in(b.consolidated.totals, :expenses)
+  prove figure_in(a.consolidated.totals, :transfers_in)
+    == figure_in(b.consolidated.totals, :transfers_in)
+  prove figure_in(a.consolidated.totals, :transfers_out)
+    == figure_in(b.consolidated.totals, :transfers_out)
+  prove figure_in(a.consolidated.totals, :net) == figure_in(b.consolidated.totals, :net)
 }
 
 pub spec fn without_references(lines: [Line]) -> [Line] {
