@@ -9,7 +9,7 @@ import ./report { Figure, Report, figure_in, figure_is_sum, pairs_come_off, shar
 import ./totals { FunctionRollup, Rollup, Totals }
 import ./transfers {
   Pair, Transfer, are_first_choices, are_in_dispute, are_matched, is_disputed, is_paired,
-  is_paired_by_reference, share_an_entry, round_of, share_a_reference, share_no_line,
+  is_paired_by_reference, round_of, share_a_reference, share_an_entry, share_no_line,
 }
 
 // The claims on Report leave nothing open. Two reports of the same lines agree in every field, and
@@ -47,21 +47,12 @@ pub proof fn wrong_amounts_are_shown(report: Report, out_position: Int, in_posit
   }
 
   prove are_in_dispute(out_position, in_position, report.eliminated, lines)
-  disputed_side_is_shown(out_position, report)
-  disputed_side_is_shown(in_position, report)
-}
 
-proof fn disputed_side_is_shown(position: Int, report: Report) {
-  require is_disputed(position, report.eliminated, report.lines)
-  claim is_pointed_out(position, report)
-
-  if report.eliminated.first_where(
-    pair => pair.out_position == position or pair.in_position == position
-  ) is some(pair) {
-    prove report.doubtful.has(pair)
-  } else {
-    prove report.lines.has(position)
-    prove report.consolidated.lines.get(position) == report.lines[position]
+  // A disputed side is either in a pair, which is then doubtful, or left as an exception.
+  prove every position, _ in lines {
+    if is_disputed(position, report.eliminated, lines) { is_pointed_out(position, report) }
+  } by {
+    cases is_paired(report.eliminated, position)
   }
 }
 
@@ -107,15 +98,6 @@ pub proof fn references_leave_the_town_alone(a: Report, b: Report) {
     town_figure_ignores_references(a, figure)
     town_figure_ignores_references(b, figure)
   }
-
-  prove figure_in(a.consolidated.totals, :total) == figure_in(b.consolidated.totals, :total)
-  prove figure_in(a.consolidated.totals, :revenue) == figure_in(b.consolidated.totals, :revenue)
-  prove figure_in(a.consolidated.totals, :expenses) == figure_in(b.consolidated.totals, :expenses)
-  prove figure_in(a.consolidated.totals, :transfers_in)
-    == figure_in(b.consolidated.totals, :transfers_in)
-  prove figure_in(a.consolidated.totals, :transfers_out)
-    == figure_in(b.consolidated.totals, :transfers_out)
-  prove figure_in(a.consolidated.totals, :net) == figure_in(b.consolidated.totals, :net)
 }
 
 pub spec fn without_references(lines: [Line]) -> [Line] {

@@ -74,14 +74,11 @@ proof fn same_disputes(a: [Pair], b: [Pair], lines: Lines) {
     is_in_both(pair, a, b, lines)
   }
 
+  // The same argument works the other way round.
   prove every pair in b {
     if share_a_reference(pair.out_position, pair.in_position, lines) { a.has(pair) }
   } by {
     is_in_both(pair, b, a, lines)
-  }
-
-  prove every position: Int {
-    is_paired_by_reference(a, position, lines) == is_paired_by_reference(b, position, lines)
   }
 }
 

@@ -50,15 +50,6 @@ proof fn has_no_more_pairs(a: Report, b: Report, transfer: Transfer) {
   ours = pairs_of(a, transfer)
   theirs = pairs_of(b, transfer)
   prove every pair in ours { pair.is_match_in(b.lines) }
-  prove every pair in ours {
-    is_paired(b.eliminated, pair.out_position)
-      or b.consolidated.lines.get(pair.out_position) == b.lines[pair.out_position]
-  }
-
-  prove every pair in ours {
-    is_paired(b.eliminated, pair.in_position)
-      or b.consolidated.lines.get(pair.in_position) == b.lines[pair.in_position]
-  }
 
   if ours.first_where(pair => not is_paired(b.eliminated, pair.out_position)) is some(left) {
     prove every pair in ours { is_paired(b.eliminated, pair.in_position) } by {

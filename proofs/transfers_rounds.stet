@@ -47,15 +47,8 @@ proof fn rounds_give_first_choices(
   claim share_no_line(pairs)
   claim if are_numbered(lines) { are_first_choices(pairs, lines) }
 
-  prove share_no_line(first + second)
-  prove share_no_line(first + second + third)
-  prove every pair in first { pairs.has(pair) }
   prove every pair in second { pairs.has(pair) }
   prove every pair in third { pairs.has(pair) }
-  prove every pair in pairs { first.has(pair) or second.has(pair) or third.has(pair) }
-  prove every pair in second {
-    not share_a_reference(pair.out_position, pair.in_position, lines)
-  }
 
   prove every pair in third {
     not share_a_reference(pair.out_position, pair.in_position, lines)
@@ -76,9 +69,7 @@ proof fn rounds_give_first_choices(
       }
     }
   } by {
-    if share_a_reference(out_position, in_position, lines) {
-      settles_in_time(first, 1, out_position, in_position, pairs, lines)
-    } else if is_paired(first, out_position) or is_paired(first, in_position) {
+    if is_paired(first, out_position) or is_paired(first, in_position) {
       settles_in_time(first, 1, out_position, in_position, pairs, lines)
     } else if not disputed.has(out_position) and not disputed.has(in_position) {
       settles_in_time(second, 2, out_position, in_position, pairs, lines)
