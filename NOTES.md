@@ -24,7 +24,7 @@ None.
 - A fund's matched transfer to itself is eliminated. In a combining statement, the group that lists the fund eliminates it.
 - Transfers match one to one. Two installments of $250 don't match one receipt of $500, and -$500 doesn't match $500.
 - Pairing has three rounds: the matching sides that share a reference, then the sides that aren't disputed, and last all that's left. In each, each transfer out, in order, takes the earliest matching transfer in that's still free. Pairs are listed in order of their transfers out, however they were found.
-- A transfer out and a transfer in that are both free after the first round, and have the same sender, receiver and reference, are each disputed. So are any other such sides, however many there are. They're never eliminated against each other, but each may pair with another side that matches it.
+- A transfer out and a transfer in that are both free after the first round, and have the same sender, receiver and reference, are each disputed, however many such sides there are. They're never eliminated against each other, but each may pair with another side that matches it.
 - A reference stays with its item wherever the line is shown. An empty one counts as none, and one on revenue or an expense plays no part in pairing.
 - Among equal transfers that references don't settle, it's the later ones that become exceptions. Function and department play no part in matching, so references and the order of the items can decide which department keeps an unmatched transfer in the consolidated figures.
 - Names, account codes and references are compared exactly, so "Water" and "water" are two funds, or two groups, and a reference of one space isn't empty. A group may share its name with a fund.

@@ -54,7 +54,7 @@ demo/main.stet prints a fuller report, with a mismatched transfer, and a combini
 
 A `Rollup` has `totals`, the `lines` behind them, and `functions`, each with its own `totals` and `departments`. `Totals` has `revenue`, `expenses`, `transfers_in`, `transfers_out`, their plain sum `total`, and `net`, which is money in less money out. All are cents in an `i128`, so they can't overflow.
 
-The work grows in step with the budget, and 200,000 items take about a second, with references or without, even if all are disputed. They take 200 to 350 MB with a few funds, and up to about 600 MB with a fund for each item. Longer text takes more: with a fund for each, and names, codes and references of 35 to 40 bytes, it was 850 MB.
+The work grows in step with the budget, and 200,000 items take about a second, with references or without, even if all are disputed. They take about 200 to 350 MB with a few funds, and up to about 600 MB with a fund for each item. Longer text takes more: with a fund for each, and names, codes and references of 35 to 40 bytes, it was 850 MB.
 
 ## Journal references
 Equal transfers are paired in order, unless you say which sides go together by giving them the same `reference`. With the classifier above:
@@ -179,7 +179,7 @@ A classifier that edits a variable outside itself, changes your chart through a 
 ## What's only tested
 - That `roll_up` classifies the items just once, and that each question counted by the proof is one call to your classifier, with no others.
 - Classifiers that use a port, including one whose answers change and one that fails.
-- That if every transfer has a reference, the exceptions and doubtful pairs show exactly the references whose two funds disagree.
+- That if every transfer from one fund to another has a reference, the exceptions and doubtful pairs show exactly the references for which the two funds posted different things.
 - Which groups are their own ancestors, and that `combine` ends without a panic.
 - The wording of `UnknownAccounts` and `BadGroups`, the demo, and that 200,000 items give the right totals, and statements of the right size.
 - That the work grows in step with the budget. In each of nine shapes of report, five of them with a reference on every item and two with every item disputed, and four of groups, up to a chain 100,000 deep, 200,000 items may take at most 8 times as long as 50 budgets of 4,000. Nothing checks the time itself, or the memory.
