@@ -1,9 +1,10 @@
 // Transfers whose references show that something was posted wrongly.
-import budget_rollup { LineItem, Problem, Report, combine, roll_up }
+import budget_rollup { LineItem, Report, combine, roll_up }
 import random
 
-import ./references { groups, positions }
+import ./references { groups }
 import ./town { classify }
+import ./views { described, positions }
 
 fn sent(cents: Int, reference: Str = "") -> LineItem {
   LineItem { fund: "General", account: "to Roads", cents, reference }
@@ -11,14 +12,6 @@ fn sent(cents: Int, reference: Str = "") -> LineItem {
 
 fn received(cents: Int, reference: Str = "") -> LineItem {
   LineItem { fund: "Roads", account: "from General", cents, reference }
-}
-
-// The report has just this exception, General to Roads.
-fn expect_exception(report: Report, problem: Problem, outs: [Int], ins: [Int]) {
-  expect report.exceptions.size == 1
-  exception = report.exceptions[0]
-  expect exception.from == "General" and exception.to == "Roads" and exception.problem() == problem
-  expect exception.transfers_out.keys() == outs and exception.transfers_in.keys() == ins
 }
 
 test "two wrong amounts that cancel are eliminated, and both pairs are doubtful" {
@@ -46,7 +39,7 @@ const short_january: List<LineItem> = [
 test "a wrong amount points to its own month" {
   report = roll_up(short_january, classify)
   expect positions(report.eliminated) == [(2, 3)] and report.doubtful.is_empty()
-  expect_exception(report, :amounts_differ, outs: [0], ins: [1])
+  expect described(report.exceptions) == ["General to Roads: amounts_differ, out [0], in [1]"]
   expect report.consolidated.totals.total == 190
 }
 
@@ -54,7 +47,7 @@ test "so does a wrong amount on the transfer out" {
   items = [received(100, "Jan"), sent(90, "Jan"), received(100, "Feb"), sent(100)]
   report = roll_up(items, classify)
   expect positions(report.eliminated) == [(3, 2)] and report.doubtful.is_empty()
-  expect_exception(report, :amounts_differ, outs: [1], ins: [0])
+  expect described(report.exceptions) == ["General to Roads: amounts_differ, out [1], in [0]"]
 }
 
 test "a combining statement points to the same month" {
@@ -66,8 +59,7 @@ test "a combining statement points to the same month" {
   special = statement.groups["Special revenue"]
   expect special.figures.lines.keys() == [1, 3] and positions(special.received) == [(2, 3)]
   for _, group in statement.groups {
-    expect group.exceptions.map(each => (each.transfers_out.keys(), each.transfers_in.keys()))
-      == [([0], [1])]
+    expect described(group.exceptions) == ["General to Roads: amounts_differ, out [0], in [1]"]
   }
 
   expect statement.town_eliminations.pairs.is_empty()
@@ -76,24 +68,24 @@ test "a combining statement points to the same month" {
 test "a disputed side is still paired if nothing else takes its match, and the pair is doubtful" {
   report = roll_up([sent(100, "A"), received(90, "A"), received(100, each("", "B"))], classify)
   expect positions(report.eliminated) == [(0, 2)] and report.doubtful == report.eliminated
-  expect_exception(report, :no_transfer_out, outs: [], ins: [1])
+  expect described(report.exceptions) == ["General to Roads: no_transfer_out, out [], in [1]"]
 }
 
 test "a side that was paired by its reference disputes nothing" {
   items = [sent(90, "A"), received(90, "A"), sent(100, "A"), sent(100, "B"), received(100)]
   report = roll_up(items, classify)
   expect positions(report.eliminated) == [(0, 1), (2, 4)] and report.doubtful.is_empty()
-  expect_exception(report, :no_transfer_in, outs: [3], ins: [])
+  expect described(report.exceptions) == ["General to Roads: no_transfer_in, out [3], in []"]
 }
 
 test "nor does a side with another receiver" {
   elsewhere = LineItem { ..received(90, "A"), fund: "Water" }
   report = roll_up([sent(100, "A"), sent(100, "B"), received(100), elsewhere], classify)
   expect positions(report.eliminated) == [(0, 2)] and report.doubtful.is_empty()
-  expect report.exceptions.map(each => (each.from, each.to))
-    == [("General", "Roads"), ("General", "Water")]
-  expect report.exceptions.map(each => (each.transfers_out.keys(), each.transfers_in.keys()))
-    == [([1], []), ([], [3])]
+  expect described(report.exceptions) == [
+    "General to Roads: no_transfer_in, out [1], in []",
+    "General to Water: no_transfer_out, out [], in [3]",
+  ]
 }
 
 fn in_exceptions(report: Report) -> List<Int> {

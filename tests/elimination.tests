@@ -1,10 +1,7 @@
-import budget_rollup { Pair, Report, Transfer, roll_up }
+import budget_rollup { Pair, Transfer, roll_up }
 
 import ./town { classify, item }
-
-fn paired_positions(report: Report) -> List<(Int, Int)> {
-  report.eliminated.map(pair => (pair.out_position, pair.in_position))
-}
+import ./views { positions }
 
 test "a matched transfer shows in both funds, and not in the consolidated figures" {
   items = [
@@ -44,9 +41,9 @@ test "a near match stays in the consolidated figures" {
 test "equal transfers are paired one to one, earliest first" {
   sent = item("General", "to Water", 500)
   received = item("Water", "from General", 500)
-  expect paired_positions(roll_up([sent, sent, sent, received, received], classify))
+  expect positions(roll_up([sent, sent, sent, received, received], classify).eliminated)
     == [(0, 3), (1, 4)]
-  expect paired_positions(roll_up([received, received, sent], classify)) == [(2, 0)]
+  expect positions(roll_up([received, received, sent], classify).eliminated) == [(2, 0)]
 }
 
 test "installments aren't added up to make a match" {
@@ -58,11 +55,12 @@ test "a reversal, a zero and an extreme amount match like any other" {
   cents = each(-500, 0, Int.min_value(), Int.max_value())
   items = [item("General", "to Water", cents), item("Water", "from General", cents)]
   report = roll_up(items, classify)
-  expect paired_positions(report) == [(0, 1)] and report.consolidated.totals.total == 0
+  expect positions(report.eliminated) == [(0, 1)] and report.consolidated.totals.total == 0
 }
 
 test "a transfer within one fund needs both of its sides" {
   sent = item("General", "to General", 5)
   expect roll_up([sent], classify).eliminated.is_empty()
-  expect paired_positions(roll_up([sent, item("General", "from General", 5)], classify)) == [(0, 1)]
+  expect positions(roll_up([sent, item("General", "from General", 5)], classify).eliminated)
+    == [(0, 1)]
 }

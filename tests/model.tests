@@ -1,6 +1,8 @@
 // Compares whole reports with a slow version that's written from the spec's words.
 import budget_rollup { Class, Kind, LineItem, Problem, Report, Rollup, Totals, roll_up }
 
+import ./views { positions }
+
 // There are few values of each thing, so that transfers often match or nearly match.
 pub type Fund = general | water | grants
 pub type Flow = revenue | expense | to(Fund) | from(Fund)
@@ -148,9 +150,9 @@ pub fn model_totals(rows: [Row]) -> Totals {
   }
 }
 
-pub fn expect_rollup(rollup: Rollup, all_rows: [Row], positions: [Int]) {
-  rows = positions.map(at => all_rows[at])
-  expect rollup.lines.keys() == positions
+pub fn expect_rollup(rollup: Rollup, all_rows: [Row], covered: [Int]) {
+  rows = covered.map(at => all_rows[at])
+  expect rollup.lines.keys() == covered
   expect rollup.totals == model_totals(rows)
   expect rollup.functions.keys() == Set.of(rows.map(row => "{row.function.name}")).keys()
   for name, function in rollup.functions {
@@ -165,18 +167,18 @@ pub fn expect_rollup(rollup: Rollup, all_rows: [Row], positions: [Int]) {
 
 fn expect_report(rows: [Row]) {
   report = report_on(rows)
-  positions = List.filled_by(rows.size, at => Int(at))
+  everything = List.filled_by(rows.size, at => Int(at))
 
   expect report.funds.keys() == Set.of(rows.map(row => "{row.fund.name}")).keys()
   for name, fund in report.funds {
-    expect_rollup(fund, rows, positions.filter(at => rows[at].fund.name == name))
+    expect_rollup(fund, rows, everything.filter(at => rows[at].fund.name == name))
   }
 
   (pairs, doubtful) = model_pairs(rows)
-  expect report.eliminated.map(pair => (pair.out_position, pair.in_position)) == pairs
-  expect report.doubtful.map(pair => (pair.out_position, pair.in_position)) == doubtful
+  expect positions(report.eliminated) == pairs
+  expect positions(report.doubtful) == doubtful
 
-  left = positions.filter(at => is_free(at, pairs))
+  left = everything.filter(at => is_free(at, pairs))
   expect_rollup(report.consolidated, rows, left)
 
   listed = report.exceptions.map(exception => Listing {

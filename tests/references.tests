@@ -1,6 +1,7 @@
-import budget_rollup { Class, Group, LineItem, Pair, Report, combine, roll_up }
+import budget_rollup { Class, Group, LineItem, combine, roll_up }
 
 import ./town { classify }
+import ./views { described, positions }
 
 fn sent(reference: Str = "") -> LineItem {
   LineItem { fund: "General", account: "to Roads", cents: 100, reference }
@@ -8,20 +9,6 @@ fn sent(reference: Str = "") -> LineItem {
 
 fn received(reference: Str = "") -> LineItem {
   LineItem { fund: "Roads", account: "from General", cents: 100, reference }
-}
-
-pub fn positions(pairs: [Pair]) -> List<(Int, Int)> {
-  pairs.map(pair => (pair.out_position, pair.in_position))
-}
-
-// `unmatched` has the transfers out of the one exception, General to Roads, if there's to be one.
-fn expect_pairs(report: Report, pairs: [(Int, Int)], unmatched: [Int] = []) {
-  expect positions(report.eliminated) == pairs
-  expect report.exceptions.size == if unmatched.is_empty() { 0 } else { 1 }
-  for exception in report.exceptions {
-    expect exception.from == "General" and exception.to == "Roads"
-    expect exception.problem() == :no_transfer_in and exception.transfers_out.keys() == unmatched
-  }
 }
 
 const missed_month: List<LineItem> = [
@@ -55,11 +42,13 @@ expect LineItem { fund: "General", account: "tax", cents: 5 }.reference == ""
 
 test "the exception shows the month that was missed" {
   report = roll_up(missed_month, classify)
-  expect_pairs(report, [(0, 3), (2, 4)], unmatched: [1])
+  expect positions(report.eliminated) == [(0, 3), (2, 4)]
+  expect described(report.exceptions) == ["General to Roads: no_transfer_in, out [1], in []"]
   expect report.exceptions[0].transfers_out[1].item.reference == "Feb"
 
   plain = roll_up(missed_month.map(item => LineItem { ..item, reference: "" }), classify)
-  expect_pairs(plain, [(0, 3), (1, 4)], unmatched: [2])
+  expect positions(plain.eliminated) == [(0, 3), (1, 4)]
+  expect described(plain.exceptions) == ["General to Roads: no_transfer_in, out [2], in []"]
   for funds in [report.funds, plain.funds] {
     expect funds["General"].totals.transfers_out == 300
       and funds["Roads"].totals.transfers_in == 200
@@ -67,7 +56,8 @@ test "the exception shows the month that was missed" {
 }
 
 test "references go first, and pairs are listed in order of their transfers out" {
-  expect_pairs(roll_up([sent(), sent("B"), received("B"), received()], classify), [(0, 3), (1, 2)])
+  report = roll_up([sent(), sent("B"), received("B"), received()], classify)
+  expect positions(report.eliminated) == [(0, 3), (1, 2)] and report.exceptions.is_empty()
 }
 
 fn by_department(code: Str) -> Class? {
@@ -79,7 +69,8 @@ test "the right department keeps the unmatched transfer" {
   police = LineItem { ..sent("P"), account: "Police" }
   fire = LineItem { ..sent("F"), account: "Fire" }
   report = roll_up([police, fire, received("F")], by_department)
-  expect_pairs(report, [(1, 2)], unmatched: [0])
+  expect positions(report.eliminated) == [(1, 2)]
+  expect described(report.exceptions) == ["General to Roads: no_transfer_in, out [0], in []"]
 
   departments = report.consolidated.functions["Safety"].departments
   expect departments.keys() == ["Police"] and departments["Police"].transfers_out == 100
@@ -87,27 +78,34 @@ test "the right department keeps the unmatched transfer" {
 
 test "transfers that share a reference are paired earliest first" {
   items = [received(), received("J"), received("J"), sent("J"), sent("J"), sent("J")]
-  expect_pairs(roll_up(items, classify), [(3, 1), (4, 2), (5, 0)])
+  report = roll_up(items, classify)
+  expect positions(report.eliminated) == [(3, 1), (4, 2), (5, 0)] and report.exceptions.is_empty()
 }
 
-test "references are compared exactly, and an empty one is none" {
-  other = each("J7", "j7 ", "j")
-  expect_pairs(roll_up([sent(other), sent("j7"), received("j7")], classify), [(1, 2)], [0])
-  expect_pairs(roll_up([sent(), sent(" "), received(" ")], classify), [(1, 2)], [0])
+test "references are compared exactly" {
+  (other, exact) = each(("J7", "j7"), ("j7 ", "j7"), ("j", "j7"), ("", " "))
+  report = roll_up([sent(other), sent(exact), received(exact)], classify)
+  expect positions(report.eliminated) == [(1, 2)]
+  expect described(report.exceptions) == ["General to Roads: no_transfer_in, out [0], in []"]
+}
 
-  plain = LineItem { fund: "General", account: "to Roads", cents: 100 }
-  expect_pairs(roll_up([plain, sent(""), received("")], classify), [(0, 2)], [1])
-  expect_pairs(roll_up([sent("A"), sent(""), received("")], classify), [(0, 2)], [1])
+test "two empty references aren't a shared one" {
+  first = each(LineItem { fund: "General", account: "to Roads", cents: 100 }, sent("A"))
+  report = roll_up([first, sent(""), received("")], classify)
+  expect positions(report.eliminated) == [(0, 2)]
+  expect described(report.exceptions) == ["General to Roads: no_transfer_in, out [1], in []"]
 }
 
 test "what's left is paired whatever its references" {
-  expect_pairs(roll_up([sent("A"), received("B")], classify), [(0, 1)])
+  report = roll_up([sent("A"), received("B")], classify)
+  expect positions(report.eliminated) == [(0, 1)] and report.exceptions.is_empty()
 }
 
 test "a reference on revenue or an expense plays no part" {
   other = LineItem { ..received("A"), account: each("tax", "roads") }
   report = roll_up([other, sent(), sent("A"), received()], classify)
-  expect_pairs(report, [(1, 3)], unmatched: [2])
+  expect positions(report.eliminated) == [(1, 3)]
+  expect described(report.exceptions) == ["General to Roads: no_transfer_in, out [2], in []"]
   expect report.consolidated.lines.keys() == [0, 2]
   expect report.consolidated.lines[0].item.reference == "A"
 }
@@ -121,7 +119,7 @@ test "a combining statement uses the pairs that references gave" {
   special = statement.groups["Special revenue"]
   expect special.figures.lines.keys() == [3, 4] and positions(special.received) == [(0, 3), (2, 4)]
   for _, group in statement.groups {
-    expect group.exceptions.map(exception => exception.transfers_out.keys()) == [[1]]
+    expect described(group.exceptions) == ["General to Roads: no_transfer_in, out [1], in []"]
   }
 
   expect statement.town_eliminations.pairs.is_empty()

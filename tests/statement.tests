@@ -1,9 +1,10 @@
 import budget_rollup {
-  BadGroups, Class, Eliminations, Group, GroupStatement, Kind, LineItem, Pair, Statement, Totals,
-  combine, roll_up,
+  BadGroups, Class, Eliminations, Group, GroupStatement, Kind, LineItem, Statement, Totals, combine,
+  roll_up,
 }
 
 import ./town { item }
+import ./views { described, positions }
 
 fn classify(code: Str) -> Class? {
   (kind, function, department): (Kind, Str, Str) = match code.cut(' ') {
@@ -52,10 +53,6 @@ fn six(totals: Totals) -> List<i128> {
   ]
 }
 
-fn positions(pairs: [Pair]) -> List<(Int, Int)> {
-  pairs.map(pair => (pair.out_position, pair.in_position))
-}
-
 fn expect_figures(group: GroupStatement, lines: [Int], totals: [i128]) {
   expect group.figures.lines.keys() == lines
   expect six(group.figures.totals) == totals
@@ -64,13 +61,6 @@ fn expect_figures(group: GroupStatement, lines: [Int], totals: [i128]) {
 fn expect_eliminations(eliminations: Eliminations, pairs: [(Int, Int)], totals: [i128]) {
   expect positions(eliminations.pairs) == pairs
   expect six(eliminations.totals) == totals
-}
-
-fn routes(group: GroupStatement) -> List<Text> {
-  group.exceptions.map(exception => {
-    sides = "out {exception.transfers_out.keys()}, in {exception.transfers_in.keys()}"
-    "{exception.from} to {exception.to}: {sides}"
-  })
 }
 
 test "each pair is eliminated by the lowest group that holds both funds, or by the town" {
@@ -112,7 +102,7 @@ test "a mismatch inside a group stays in its figures, and is its exception" {
   expect_figures(enterprise, [5, 6, 8, 9, 10], [320, 35, 45, 65, 465, 265])
   expect_eliminations(enterprise.eliminations, [], [0; 6])
   expect positions(enterprise.sent) == [(6, 7)]
-  expect routes(enterprise) == ["Water to Sewer: out [8], in [9]"]
+  expect described(enterprise.exceptions) == ["Water to Sewer: amounts_differ, out [8], in [9]"]
 
   matched = statement_on(town_items)
   expect statement.groups["Special revenue"] == matched.groups["Special revenue"]
@@ -126,9 +116,9 @@ test "an exception is in each group that holds its sender or receiver, even one 
   expect positions(report.eliminated) == [(2, 3), (6, 7), (8, 9)]
 
   groups = combine(report, town_groups + [Group { name: "Capital", funds: ["Parks"] }]).groups
-  to_general = "Water to General: out [11], in []"
-  to_parks = "Roads to Parks: out [12], in []"
-  expect groups.map((_, group) => routes(group))
+  to_general = "Water to General: no_transfer_in, out [11], in []"
+  to_parks = "Roads to Parks: no_transfer_in, out [12], in []"
+  expect groups.map((_, group) => described(group.exceptions))
     == [[to_parks], [to_general, to_parks], [to_general], [to_parks]]
 
   expect_figures(groups["Special revenue"], [3, 4, 12], [0, 140, 150, 7, 297, 3])
@@ -141,9 +131,9 @@ test "an exception is in each group that holds its sender or receiver, even one 
 
 test "an exception may name a fund that has no items and is in no group" {
   groups = statement_on([item("Roads", "from State", 7), item("Water", "to Parks", 3)]).groups
-  from_state = "State to Roads: out [], in [0]"
-  expect groups.map((_, group) => routes(group))
-    == [[from_state], [from_state], ["Water to Parks: out [1], in []"]]
+  from_state = "State to Roads: no_transfer_out, out [], in [0]"
+  expect groups.map((_, group) => described(group.exceptions))
+    == [[from_state], [from_state], ["Water to Parks: no_transfer_in, out [1], in []"]]
 }
 
 test "a fund's transfer to itself is eliminated by its own group, and a reversal is sent" {
