@@ -2,17 +2,8 @@
 import budget_rollup { LineItem, Report, combine, roll_up }
 import random
 
-import ./references { groups }
-import ./town { classify }
+import ./town { classify, nested_groups, received, sent }
 import ./views { described, positions }
-
-fn sent(cents: Int, reference: Str = "") -> LineItem {
-  LineItem { fund: "General", account: "to Roads", cents, reference }
-}
-
-fn received(cents: Int, reference: Str = "") -> LineItem {
-  LineItem { fund: "Roads", account: "from General", cents, reference }
-}
 
 test "two wrong amounts that cancel are eliminated, and both pairs are doubtful" {
   items = [sent(100, "A"), received(90, "A"), sent(90, "B"), received(100, "B")]
@@ -51,7 +42,7 @@ test "so does a wrong amount on the transfer out" {
 }
 
 test "a combining statement points to the same month" {
-  statement = combine(roll_up(short_january, classify), groups)
+  statement = combine(roll_up(short_january, classify), nested_groups)
   governmental = statement.groups["Governmental"]
   expect positions(governmental.eliminations.pairs) == [(2, 3)]
   expect governmental.figures.lines.keys() == [0, 1]

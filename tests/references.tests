@@ -1,32 +1,20 @@
-import budget_rollup { Class, Group, LineItem, combine, roll_up }
+// Journal references, which choose among transfers that match.
+import budget_rollup { Class, LineItem, combine, roll_up }
 
-import ./town { classify }
+import ./town { classify, nested_groups, received, sent }
 import ./views { described, positions }
 
-fn sent(reference: Str = "") -> LineItem {
-  LineItem { fund: "General", account: "to Roads", cents: 100, reference }
-}
-
-fn received(reference: Str = "") -> LineItem {
-  LineItem { fund: "Roads", account: "from General", cents: 100, reference }
-}
-
 const missed_month: List<LineItem> = [
-  sent("Jan"),
-  sent("Feb"),
-  sent("Mar"),
-  received("Jan"),
-  received("Mar"),
-]
-
-pub const groups: List<Group> = [
-  Group { name: "Governmental", funds: ["General"] },
-  Group { name: "Special revenue", funds: ["Roads"], parent: "Governmental" },
+  sent(100, "Jan"),
+  sent(100, "Feb"),
+  sent(100, "Mar"),
+  received(100, "Jan"),
+  received(100, "Mar"),
 ]
 
 test "a reference stays with its item wherever the line is shown" {
-  report = roll_up([sent("Feb")], classify)
-  group = combine(report, groups).groups["Governmental"]
+  report = roll_up([sent(100, "Feb")], classify)
+  group = combine(report, nested_groups).groups["Governmental"]
   shown = [
     report.lines,
     report.funds["General"].lines,
@@ -56,7 +44,7 @@ test "the exception shows the month that was missed" {
 }
 
 test "references go first, and pairs are listed in order of their transfers out" {
-  report = roll_up([sent(), sent("B"), received("B"), received()], classify)
+  report = roll_up([sent(100), sent(100, "B"), received(100, "B"), received(100)], classify)
   expect positions(report.eliminated) == [(0, 3), (1, 2)] and report.exceptions.is_empty()
 }
 
@@ -66,9 +54,9 @@ fn by_department(code: Str) -> Class? {
 }
 
 test "the right department keeps the unmatched transfer" {
-  police = LineItem { ..sent("P"), account: "Police" }
-  fire = LineItem { ..sent("F"), account: "Fire" }
-  report = roll_up([police, fire, received("F")], by_department)
+  police = LineItem { ..sent(100, "P"), account: "Police" }
+  fire = LineItem { ..sent(100, "F"), account: "Fire" }
+  report = roll_up([police, fire, received(100, "F")], by_department)
   expect positions(report.eliminated) == [(1, 2)]
   expect described(report.exceptions) == ["General to Roads: no_transfer_in, out [0], in []"]
 
@@ -77,33 +65,40 @@ test "the right department keeps the unmatched transfer" {
 }
 
 test "transfers that share a reference are paired earliest first" {
-  items = [received(), received("J"), received("J"), sent("J"), sent("J"), sent("J")]
+  items = [
+    received(100),
+    received(100, "J"),
+    received(100, "J"),
+    sent(100, "J"),
+    sent(100, "J"),
+    sent(100, "J"),
+  ]
   report = roll_up(items, classify)
   expect positions(report.eliminated) == [(3, 1), (4, 2), (5, 0)] and report.exceptions.is_empty()
 }
 
 test "references are compared exactly" {
   (other, exact) = each(("J7", "j7"), ("j7 ", "j7"), ("j", "j7"), ("", " "))
-  report = roll_up([sent(other), sent(exact), received(exact)], classify)
+  report = roll_up([sent(100, other), sent(100, exact), received(100, exact)], classify)
   expect positions(report.eliminated) == [(1, 2)]
   expect described(report.exceptions) == ["General to Roads: no_transfer_in, out [0], in []"]
 }
 
 test "two empty references aren't a shared one" {
-  first = each(LineItem { fund: "General", account: "to Roads", cents: 100 }, sent("A"))
-  report = roll_up([first, sent(""), received("")], classify)
+  first = each(LineItem { fund: "General", account: "to Roads", cents: 100 }, sent(100, "A"))
+  report = roll_up([first, sent(100, ""), received(100, "")], classify)
   expect positions(report.eliminated) == [(0, 2)]
   expect described(report.exceptions) == ["General to Roads: no_transfer_in, out [1], in []"]
 }
 
 test "what's left is paired whatever its references" {
-  report = roll_up([sent("A"), received("B")], classify)
+  report = roll_up([sent(100, "A"), received(100, "B")], classify)
   expect positions(report.eliminated) == [(0, 1)] and report.exceptions.is_empty()
 }
 
 test "a reference on revenue or an expense plays no part" {
-  other = LineItem { ..received("A"), account: each("tax", "roads") }
-  report = roll_up([other, sent(), sent("A"), received()], classify)
+  other = LineItem { ..received(100, "A"), account: each("tax", "roads") }
+  report = roll_up([other, sent(100), sent(100, "A"), received(100)], classify)
   expect positions(report.eliminated) == [(1, 3)]
   expect described(report.exceptions) == ["General to Roads: no_transfer_in, out [2], in []"]
   expect report.consolidated.lines.keys() == [0, 2]
@@ -111,7 +106,7 @@ test "a reference on revenue or an expense plays no part" {
 }
 
 test "a combining statement uses the pairs that references gave" {
-  statement = combine(roll_up(missed_month, classify), groups)
+  statement = combine(roll_up(missed_month, classify), nested_groups)
   governmental = statement.groups["Governmental"]
   expect positions(governmental.eliminations.pairs) == [(0, 3), (2, 4)]
   expect governmental.figures.lines.keys() == [1]
@@ -127,15 +122,15 @@ test "a combining statement uses the pairs that references gave" {
 
 test "a reference doesn't eliminate sides that disagree" {
   wrong = each(
-    LineItem { ..received("A"), cents: 90 },
-    LineItem { ..received("A"), fund: "Water" },
-    LineItem { ..received("A"), account: "from Water" },
+    received(90, "A"),
+    LineItem { ..received(100, "A"), fund: "Water" },
+    LineItem { ..received(100, "A"), account: "from Water" },
   )
-  report = roll_up([sent("A"), wrong], classify)
+  report = roll_up([sent(100, "A"), wrong], classify)
   expect report.eliminated.is_empty() and report.consolidated.lines.keys() == [0, 1]
 
   // Nor does such a side stand in the way of one that matches, with the reference or without.
-  items = [sent("A"), wrong, received("B")]
+  items = [sent(100, "A"), wrong, received(100, "B")]
   expect positions(roll_up(items, classify).eliminated) == [(0, 2)]
-  expect positions(roll_up(items + [received("A")], classify).eliminated) == [(0, 3)]
+  expect positions(roll_up(items + [received(100, "A")], classify).eliminated) == [(0, 3)]
 }

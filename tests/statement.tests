@@ -1,35 +1,22 @@
 import budget_rollup {
-  BadGroups, Class, Eliminations, Group, GroupStatement, Kind, LineItem, Statement, Totals, combine,
-  roll_up,
+  BadGroups, Eliminations, Group, GroupStatement, LineItem, Statement, Totals, combine, roll_up,
 }
 
-import ./town { item }
+import ./town { classify, item }
 import ./views { described, positions }
 
-fn classify(code: Str) -> Class? {
-  (kind, function, department): (Kind, Str, Str) = match code.cut(' ') {
-    ("revenue", none) => (:revenue, "Income", "Treasury")
-    ("expense", none) => (:expense, "Services", "Works")
-    ("to", some(fund)) => (:transfer_out(fund), "Transfers", "Treasury")
-    ("from", some(fund)) => (:transfer_in(fund), "Transfers", "Treasury")
-    else => return none
-  }
-
-  Class { kind, function, department }
-}
-
 const town_items: List<LineItem> = [
-  item("General", "revenue", 900),
-  item("General", "expense", 500),
+  item("General", "tax", 900),
+  item("General", "upkeep", 500),
   item("General", "to Roads", 150),
   item("Roads", "from General", 150),
-  item("Roads", "expense", 140),
-  item("Water", "revenue", 320),
+  item("Roads", "upkeep", 140),
+  item("Water", "tax", 320),
   item("Water", "to General", 25),
   item("General", "from Water", 25),
   item("Water", "to Sewer", 40),
   item("Sewer", "from Water", 40),
-  item("Sewer", "expense", 35),
+  item("Sewer", "upkeep", 35),
 ]
 
 const town_groups: List<Group> = [
@@ -74,12 +61,12 @@ test "each pair is eliminated by the lowest group that holds both funds, or by t
   governmental = statement.groups["Governmental"]
   expect_figures(governmental, [0, 1, 4, 7], [900, 640, 25, 0, 1565, 285])
   expect governmental.figures.functions.map((name, function) => "{name} {function.totals.total}")
-    == ["Income 900", "Services 640", "Transfers 25"]
+    == ["Government 900", "Works 640", "Transfers 25"]
   expect_eliminations(governmental.eliminations, [(2, 3)], [0, 0, 150, 150, 300, 0])
 
   enterprise = statement.groups["Enterprise"]
   expect_figures(enterprise, [5, 6, 10], [320, 35, 0, 25, 380, 260])
-  expect enterprise.figures.functions.keys() == ["Income", "Transfers", "Services"]
+  expect enterprise.figures.functions.keys() == ["Government", "Transfers", "Works"]
   expect_eliminations(enterprise.eliminations, [(8, 9)], [0, 0, 40, 40, 80, 0])
 
   expect_eliminations(statement.town_eliminations, [(6, 7)], [0, 0, 25, 25, 50, 0])
@@ -172,7 +159,7 @@ test "one group over everything has the consolidated figures" {
   expect all.sent.is_empty() and all.received.is_empty()
   expect all.figures == report.consolidated
   expect_figures(all, [0, 1, 4, 5, 10], [1220, 675, 0, 0, 1895, 545])
-  expect all.figures.functions.keys() == ["Income", "Services"]
+  expect all.figures.functions.keys() == ["Government", "Works"]
 }
 
 test "the largest amounts are eliminated exactly" {
