@@ -27,21 +27,21 @@ const short_january: List<LineItem> = [
   received(100),
 ]
 
-test "a wrong amount points to its own month" {
+test "a wrong amount on the transfer in points to its own month" {
   report = roll_up(short_january, classify)
   expect positions(report.eliminated) == [(2, 3)] and report.doubtful.is_empty()
   expect described(report.exceptions) == ["General to Roads: amounts_differ, out [0], in [1]"]
   expect report.consolidated.totals.total == 190
 }
 
-test "so does a wrong amount on the transfer out" {
+test "a wrong amount on the transfer out points to its own month" {
   items = [received(100, "Jan"), sent(90, "Jan"), received(100, "Feb"), sent(100)]
   report = roll_up(items, classify)
   expect positions(report.eliminated) == [(3, 2)] and report.doubtful.is_empty()
   expect described(report.exceptions) == ["General to Roads: amounts_differ, out [1], in [0]"]
 }
 
-test "a combining statement points to the same month" {
+test "a wrong amount points to its own month in a combining statement" {
   statement = combine(roll_up(short_january, classify), nested_groups)
   governmental = statement.groups["Governmental"]
   expect positions(governmental.eliminations.pairs) == [(2, 3)]
@@ -69,7 +69,7 @@ test "a side that was paired by its reference disputes nothing" {
   expect described(report.exceptions) == ["General to Roads: no_transfer_in, out [3], in []"]
 }
 
-test "nor does a side with another receiver" {
+test "a side with another receiver disputes nothing" {
   elsewhere = LineItem { ..received(90, "A"), fund: "Water" }
   report = roll_up([sent(100, "A"), sent(100, "B"), received(100), elsewhere], classify)
   expect positions(report.eliminated) == [(0, 2)] and report.doubtful.is_empty()

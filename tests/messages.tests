@@ -13,7 +13,7 @@ test "a message has each unknown code in quotes, whatever is in it" (unknown: Un
   expect_in_quotes("{unknown}", unknown.codes)
 }
 
-test "and each name that's wrong in a list of groups" (bad: BadGroups) {
+test "a message has each wrong name of a list of groups in quotes" (bad: BadGroups) {
   names = bad.shared_names
     + bad.missing_parents
     + bad.own_ancestors

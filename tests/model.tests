@@ -1,73 +1,8 @@
 // Compares whole reports with a slow version that's written from the spec's words.
-import budget_rollup { Class, Kind, LineItem, Problem, Report, Rollup, Totals, roll_up }
+import budget_rollup { Problem, Rollup, Totals }
 
+import ./budgets { Cents, Entry, Flow, Fund, Reference, Row, report_on, rows_of }
 import ./views { positions }
-
-// There are few values of each thing, so that transfers often match or nearly match.
-pub type Fund = general | water | grants
-pub type Flow = revenue | expense | to(Fund) | from(Fund)
-pub type Unit = north | south
-pub type Cents = Int where -1 <= it <= 2
-
-pub table Reference | text: Str {
-  blank             | ""
-  upper             | "J"
-  lower             | "j"
-}
-
-pub data Row {
-  fund: Fund,
-  flow: Flow,
-  function: Unit,
-  department: Unit,
-  cents: Cents,
-  reference: Reference = :blank,
-}
-
-// A matched transfer is rare by chance, so it can also be drawn whole.
-pub type Entry = single(Row) | with_other_side(Row)
-
-pub fn rows_of(entries: [Entry]) -> List<Row> {
-  var rows = List<Row>(), other_sides = List<Row>()
-  for entry in entries {
-    match entry {
-      :single(row) => rows.push(row)
-      :with_other_side(row) => {
-        rows.push(row)
-        match row.flow {
-          :revenue | :expense => {}
-          :to(fund) => other_sides.push(Row { ..row, fund, flow: :from(row.fund) })
-          :from(fund) => other_sides.push(Row { ..row, fund, flow: :to(row.fund) })
-        }
-      }
-    }
-  }
-
-  rows + other_sides
-}
-
-pub fn report_on(rows: [Row]) -> Report {
-  var items = List<LineItem>(), chart = Map<Text, Class>()
-  for row in rows {
-    kind: Kind = match row.flow {
-      :revenue => :revenue
-      :expense => :expense
-      :to(fund) => :transfer_out(fund.name)
-      :from(fund) => :transfer_in(fund.name)
-    }
-
-    account = "{row.function}-{row.department}-{row.flow}"
-    chart[account] = Class { kind, function: row.function.name, department: row.department.name }
-    items.push(LineItem {
-      fund: row.fund.name,
-      account,
-      cents: row.cents,
-      reference: row.reference.text,
-    })
-  }
-
-  roll_up(items, code => chart.get(code))
-}
 
 fn name_each_other(sent: Row, received: Row) -> Bool {
   sent.flow == :to(received.fund) and received.flow == :from(sent.fund)
@@ -197,7 +132,7 @@ test "a report agrees with the slow version" (entries: List<Entry>) {
 }
 
 // A generated budget seldom has several transfers on one route, where the ties are.
-test "so does every list of four transfers between two funds" {
+test "every list of four transfers between two funds agrees with the slow version" {
   var choices = List<Row>()
   for (fund, other) in [(Fund.general, Fund.water), (Fund.water, Fund.general)] {
     for flow in [Flow.to(other), Flow.from(other)] {
@@ -216,7 +151,7 @@ test "so does every list of four transfers between two funds" {
 }
 
 // Here every transfer out matches every transfer in, so references and order decide everything.
-test "so does every list of five equal transfers, with two references or none" {
+test "five equal transfers, with two references or none, agree with the slow version" {
   var choices = List<Row>()
   for (fund, flow) in [(Fund.general, Flow.to(:water)), (Fund.water, Flow.from(:general))] {
     for reference in Reference.all {
@@ -231,7 +166,7 @@ test "so does every list of five equal transfers, with two references or none" {
 
 // With two amounts as well, sides can be in dispute. Transfers out come first, since it's only
 // their order among themselves that matters to pairing.
-test "so do all transfers out and in, five between them, with two amounts and those references" {
+test "five transfers of two amounts, with two references or none, agree with the slow version" {
   amounts: [Cents; 2] = [1, 2]
   sides = Reference.all.flat_map(reference => amounts.map(cents => (cents, reference)))
   out_count = each(2, 3)
@@ -247,34 +182,4 @@ test "so do all transfers out and in, five between them, with two amounts and th
       Row { fund, flow, function: :north, department: :north, cents, reference }
     }))
   }
-}
-
-test "references change no fund's figures, and none of the town's totals" (entries: List<Entry>) {
-  rows = rows_of(entries)
-  report = report_on(rows)
-  plain = report_on(rows.map(row => Row { ..row, reference: :blank }))
-  expect plain.doubtful.is_empty()
-  expect report.consolidated.totals == plain.consolidated.totals
-  expect report.funds.map((name, fund) => "{name} {fund.totals} {fund.functions}")
-    == plain.funds.map((name, fund) => "{name} {fund.totals} {fund.functions}")
-}
-
-test "the same items give the same report, in the same order" (entries: List<Entry>) {
-  rows = rows_of(entries)
-  first = report_on(rows)
-  second = report_on(rows)
-  expect first == second
-  expect printed(first) == printed(second)  // `==` ignores the order of a Map's entries.
-}
-
-fn printed(report: Report) -> Text {
-  "{report.lines} {report.funds} {report.consolidated} {report.eliminated} {report.exceptions}"
-}
-
-test "the order of the items doesn't change a fund's totals or the town's" (entries: List<Entry>) {
-  rows = rows_of(entries)
-  forward = report_on(rows)
-  backward = report_on(rows.reversed())
-  expect forward.consolidated.totals == backward.consolidated.totals
-  expect forward.funds.all((name, fund) => fund.totals == backward.funds[name].totals)
 }

@@ -1,7 +1,8 @@
 // Compares whole statements, and failures, with a slow version that's written from the rules.
 import budget_rollup { BadGroups, Eliminations, Group, Pair, Report, combine }
 
-import ./model { Entry, Fund, Row, expect_rollup, model_totals, report_on, rows_of }
+import ./budgets { Entry, Fund, Row, report_on, rows_of }
+import ./model { expect_rollup, model_totals }
 
 // The names of a group's parent, of that one's parent and so on. A cycle is cut off once it's
 // gone all the way round.
@@ -104,7 +105,11 @@ test "any groups get the slow version's answer" (entries: List<Entry>, drafts: L
 // before it in a tree, and then the list is shuffled by `order`.
 data Branch { parent: u8, order: u8 }
 
-test "so do good groups" (entries: List<Entry>, branches: List<Branch>, homes: [u8; 3]) {
+test "good groups get the slow version's statement" (
+  entries: List<Entry>,
+  branches: List<Branch>,
+  homes: [u8; 3],
+) {
   var groups: List<(u8, Group)> = [(128, Group { name: "0", funds: [] })]
   for branch in branches.first_items(8) {
     parent = branch.parent % (groups.size + 1)
@@ -120,7 +125,8 @@ test "so do good groups" (entries: List<Entry>, branches: List<Branch>, homes: [
 }
 
 // This has every tree and every cycle of four groups, and a pair and an exception on every route.
-test "so does every way to nest four groups, with three funds in one, two or three of them" {
+// The three funds are in one, two or three of the groups.
+test "every way to nest four groups gets the slow version's answer" {
   var entries = List<Entry>()
   for fund in Fund.all {
     for other in Fund.all {
