@@ -1,8 +1,8 @@
 // Transfers whose references show that something was posted wrongly.
-import budget_rollup { LineItem, Report, combine, roll_up }
+import budget_rollup { Group, LineItem, Report, combine, roll_up }
 import random
 
-import ./town { classify, nested_groups, received, sent }
+import ./town { classify, item, nested_groups, received, sent }
 import ./views { described, positions }
 
 test "two wrong amounts that cancel are eliminated, and both pairs are doubtful" {
@@ -77,6 +77,74 @@ test "a side with another receiver disputes nothing" {
     "General to Roads: no_transfer_in, out [1], in []",
     "General to Water: no_transfer_out, out [], in [3]",
   ]
+}
+
+test "a side in the other direction disputes nothing" {
+  backward = LineItem { ..item("General", "from Roads", 90), reference: "A" }
+  report = roll_up([sent(100, "A"), sent(100, "B"), received(100), backward], classify)
+  expect positions(report.eliminated) == [(0, 2)] and report.doubtful.is_empty()
+  expect described(report.exceptions) == [
+    "General to Roads: no_transfer_in, out [1], in []",
+    "Roads to General: no_transfer_out, out [], in [3]",
+  ]
+}
+
+test "three sides can be in one dispute" {
+  outs: List<LineItem> = [sent(100, "A"), sent(100, "A"), sent(100)]
+  ins = [received(90, "A"), received(100), received(100)]
+  report = roll_up(outs + ins, classify)
+  expect positions(report.eliminated) == [(0, 5), (2, 4)] and positions(report.doubtful) == [(0, 5)]
+  expect described(report.exceptions) == ["General to Roads: amounts_differ, out [1], in [3]"]
+}
+
+test "a fund's transfer to itself can be disputed" {
+  items = [
+    LineItem { ..item("General", "to General", 5), reference: "A" },
+    LineItem { ..item("General", "from General", 4), reference: "A" },
+    item("General", "from General", 5),
+  ]
+  report = roll_up(items, classify)
+  expect positions(report.eliminated) == [(0, 2)] and report.doubtful == report.eliminated
+  expect described(report.exceptions) == ["General to General: no_transfer_out, out [], in [1]"]
+}
+
+const one_pair_a_round: List<LineItem> = [
+  sent(70, "C"),
+  sent(100, "A"),
+  sent(50, "B"),
+  received(50, "B"),
+  received(90, "A"),
+  received(100),
+  received(70, "D"),
+]
+
+test "the pairs of all three rounds are listed together, in order of their transfers out" {
+  report = roll_up(one_pair_a_round, classify)
+  expect positions(report.eliminated) == [(0, 6), (1, 5), (2, 3)]
+  expect positions(report.doubtful) == [(0, 6), (1, 5)]
+  expect described(report.exceptions) == ["General to Roads: no_transfer_out, out [], in [4]"]
+  expect report.consolidated.totals.total == 90
+}
+
+test "a combining statement treats a doubtful pair like any other" {
+  statement = combine(roll_up(one_pair_a_round, classify), [
+    Group { name: "Governmental", funds: ["General"] },
+    Group { name: "Special revenue", funds: ["Roads"] },
+  ])
+
+  pairs = [(0, 6), (1, 5), (2, 3)]
+  governmental = statement.groups["Governmental"]
+  expect governmental.figures.lines.keys() == [0, 1, 2] and positions(governmental.sent) == pairs
+
+  special = statement.groups["Special revenue"]
+  expect special.figures.lines.keys() == [3, 4, 5, 6] and positions(special.received) == pairs
+  for _, group in statement.groups {
+    expect described(group.exceptions) == ["General to Roads: no_transfer_out, out [], in [4]"]
+    expect group.eliminations.pairs.is_empty()
+  }
+
+  expect positions(statement.town_eliminations.pairs) == pairs
+  expect statement.town_eliminations.totals.total == 440
 }
 
 fn in_exceptions(report: Report) -> List<Int> {

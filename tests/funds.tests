@@ -1,4 +1,4 @@
-import budget_rollup { Totals, UnknownAccounts, roll_up }
+import budget_rollup { Class, Rollup, Totals, UnknownAccounts, roll_up }
 
 import ./town { classify, item }
 
@@ -45,6 +45,21 @@ test "a fund is broken down by function, and then by department" {
     == ["Safety 400", "Works 50"]
   expect functions["Safety"].departments.map((name, totals) => "{name} {totals.expenses}")
     == ["Police 280", "Fire 120"]
+}
+
+fn police_by_function(rollup: Rollup) -> List<Text> {
+  rollup.functions.map((name, function) => "{name} {function.departments["Police"].expenses}")
+}
+
+test "a department that serves two functions appears under each, with that function's share" {
+  items = [
+    item("General", "Safety", 300),
+    item("General", "Schools", 40),
+    item("Roads", "Safety", 9),
+  ]
+  report = roll_up(items, code => Class { kind: :expense, function: code, department: "Police" })
+  expect police_by_function(report.funds["General"]) == ["Safety 300", "Schools 40"]
+  expect police_by_function(report.consolidated) == ["Safety 309", "Schools 40"]
 }
 
 test "the largest amounts add up exactly" {
