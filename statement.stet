@@ -100,7 +100,7 @@ fn sent_by_group(report: Report, hierarchy: Hierarchy) -> List<List<Pair>> {
 
 fn received_by_group(report: Report, hierarchy: Hierarchy) -> List<List<Pair>> {
   claim result.size == hierarchy.groups.size
-  claim every at, pairs in result { identical(pairs, received_by(report, hierarchy, at)) }
+  claim every at, pairs in result { identical(pairs, received_into(report, hierarchy, at)) }
 
   distribute(report.eliminated, hierarchy.groups.size, pair => {
     hierarchy.holders_without(pair.transfer.to, pair.transfer.from)
@@ -285,7 +285,7 @@ internal spec fn GroupStatement.is_of(
     and @figures.has_headings_of(@figures.lines.values())
     and @eliminations.is_of(report, hierarchy, at)
     and identical(@sent, sent_from(report, hierarchy, at))
-    and identical(@received, received_by(report, hierarchy, at))
+    and identical(@received, received_into(report, hierarchy, at))
     and identical(@exceptions, exceptions_of(report, hierarchy, at))
 }
 
@@ -295,7 +295,7 @@ internal spec fn sent_from(report: Report, hierarchy: Hierarchy, at: Place) -> [
   })
 }
 
-internal spec fn received_by(report: Report, hierarchy: Hierarchy, at: Place) -> [Pair] {
+internal spec fn received_into(report: Report, hierarchy: Hierarchy, at: Place) -> [Pair] {
   report.eliminated.filter(pair => {
     hierarchy.holds(at, pair.transfer.to) and not hierarchy.holds(at, pair.transfer.from)
   })

@@ -23,12 +23,13 @@ pub fn pair_up(lines: Lines) -> Pairing {
   claim result.doubtful == result.pairs.filter(pair => pair.is_doubtful(result.pairs, lines))
 
   by_reference = pair_within_batches(lines, (_, line) => reference_of(line))
-  settled = positions_in(by_reference)
-  disputed = disputed_among(lines, settled)
-  undisputed =
-    pair_in_order(lines, position => not settled.has(position) and not disputed.has(position))
+  paired_by_reference = positions_in(by_reference)
+  disputed = disputed_among(lines, paired_by_reference)
+  undisputed = pair_in_order(lines, position => {
+    not paired_by_reference.has(position) and not disputed.has(position)
+  })
 
-  paired = settled.union(positions_in(undisputed))
+  paired = paired_by_reference.union(positions_in(undisputed))
 
   // Any two sides that still match include a disputed one.
   rest = if disputed.is_empty() {
@@ -42,10 +43,12 @@ pub fn pair_up(lines: Lines) -> Pairing {
   }
 
   prove is_round(rest, lines, (sent, received) => not paired.has(sent) and not paired.has(received))
-  spec rounds = (by_reference, undisputed, rest)
+
+  // Joining the lists uses them up, so this keeps them for the lemma. It copies nothing.
+  spec rounds = Rounds { by_reference, undisputed, rest }
   var pairs = by_reference + undisputed + rest
   pairs.sort_by_int(pair => pair.out_position)
-  proof rounds_give_first_choices(pairs, rounds.0, rounds.1, rounds.2, disputed, lines)
+  proof rounds_give_first_choices(pairs, rounds, disputed, lines)
 
   doubtful = pairs.filter(pair => {
     disputed.has(pair.out_position)

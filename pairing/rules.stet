@@ -59,13 +59,16 @@ pub spec fn Pair.is_doubtful(self, pairs: [Pair], lines: Lines) -> Bool {
       and sent.item.reference != received.item.reference)
 }
 
+// The rounds of pairing, in their order.
+pub type Round = by_reference | undisputed | rest
+
 // The first round in which these two sides may be paired.
-pub spec fn round_of(out_position: Int, in_position: Int, pairs: [Pair], lines: Lines) -> Int {
-  if share_a_reference(out_position, in_position, lines) { return 1 }
+pub spec fn round_of(out_position: Int, in_position: Int, pairs: [Pair], lines: Lines) -> Round {
+  if share_a_reference(out_position, in_position, lines) { return :by_reference }
   if is_disputed(out_position, pairs, lines) or is_disputed(in_position, pairs, lines) {
-    3
+    :rest
   } else {
-    2
+    :undisputed
   }
 }
 
@@ -94,7 +97,8 @@ internal spec fn Pair.settles(
   if own_round == their_round {
     @is_as_early_as(out_position, in_position)
   } else {
-    own_round < their_round and (@out_position == out_position or @in_position == in_position)
+    Int(own_round) < Int(their_round)
+      and (@out_position == out_position or @in_position == in_position)
   }
 }
 

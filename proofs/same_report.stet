@@ -102,9 +102,9 @@ spec fn rank(pair: Pair, pairs: [Pair], lines: Lines) -> Int {
   pair.out_position
     + pair.in_position
     + match round_of(pair.out_position, pair.in_position, pairs, lines) {
-      1 => 0
-      2 => 2 * lines.size
-      else => 4 * lines.size
+      :by_reference => 0
+      :undisputed => 2 * lines.size
+      :rest => 4 * lines.size
     }
 }
 

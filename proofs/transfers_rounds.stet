@@ -1,39 +1,44 @@
 // Shows that the three rounds of pairing, sorted together, follow the rule for the finished pairs.
 part of transfers
 
+// The pairs that each round made.
+spec data Rounds { by_reference: [Pair], undisputed: [Pair], rest: [Pair] }
+
 proof fn rounds_give_first_choices(
   pairs: [Pair],
-  first: [Pair],
-  second: [Pair],
-  third: [Pair],
+  rounds: Rounds,
   disputed: Set<Int>,
   lines: Lines,
 ) {
-  require is_permutation(pairs, first + second + third)
-  require is_round(first, lines, (sent, received) => share_a_reference(sent, received, lines))
+  require is_permutation(pairs, rounds.by_reference + rounds.undisputed + rounds.rest)
+  require is_round(
+    rounds.by_reference,
+    lines,
+    (sent, received) => share_a_reference(sent, received, lines),
+  )
   require every position: Int {
     disputed.has(position)
-      == (not is_paired(first, position) and any other, _ in lines {
-        not is_paired(first, other)
+      == (not is_paired(rounds.by_reference, position) and any other, _ in lines {
+        not is_paired(rounds.by_reference, other)
           and (share_an_entry(position, other, lines) or share_an_entry(other, position, lines))
       })
   }
 
   require is_round(
-    second,
+    rounds.undisputed,
     lines,
-    (sent, received) => not is_paired(first, sent)
-      and not is_paired(first, received)
+    (sent, received) => not is_paired(rounds.by_reference, sent)
+      and not is_paired(rounds.by_reference, received)
       and not disputed.has(sent)
       and not disputed.has(received),
   )
   require is_round(
-    third,
+    rounds.rest,
     lines,
-    (sent, received) => not is_paired(first, sent)
-      and not is_paired(first, received)
-      and not is_paired(second, sent)
-      and not is_paired(second, received),
+    (sent, received) => not is_paired(rounds.by_reference, sent)
+      and not is_paired(rounds.by_reference, received)
+      and not is_paired(rounds.undisputed, sent)
+      and not is_paired(rounds.undisputed, received),
   )
   claim every position: Int {
     is_disputed(position, pairs, lines) == disputed.has(position)
@@ -41,21 +46,23 @@ proof fn rounds_give_first_choices(
 
   claim every position: Int {
     is_paired(pairs, position)
-      == (is_paired(first, position) or is_paired(second, position) or is_paired(third, position))
+      == (is_paired(rounds.by_reference, position)
+        or is_paired(rounds.undisputed, position)
+        or is_paired(rounds.rest, position))
   }
 
   claim share_no_line(pairs)
   claim if are_numbered(lines) { are_first_choices(pairs, lines) }
 
-  prove every pair in second { pairs.has(pair) }
-  prove every pair in third { pairs.has(pair) }
+  prove every pair in rounds.undisputed { pairs.has(pair) }
+  prove every pair in rounds.rest { pairs.has(pair) }
 
-  prove every pair in third {
+  prove every pair in rounds.rest {
     not share_a_reference(pair.out_position, pair.in_position, lines)
   }
 
   prove every position: Int {
-    is_paired_by_reference(pairs, position, lines) == is_paired(first, position)
+    is_paired_by_reference(pairs, position, lines) == is_paired(rounds.by_reference, position)
   }
 
   prove every position: Int {
@@ -69,14 +76,15 @@ proof fn rounds_give_first_choices(
       }
     }
   } by {
-    if is_paired(first, out_position) or is_paired(first, in_position) {
-      settles_in_time(first, 1, out_position, in_position, pairs, lines)
+    if is_paired(rounds.by_reference, out_position) or is_paired(rounds.by_reference, in_position) {
+      settles_in_time(rounds.by_reference, :by_reference, out_position, in_position, pairs, lines)
     } else if not disputed.has(out_position) and not disputed.has(in_position) {
-      settles_in_time(second, 2, out_position, in_position, pairs, lines)
-    } else if is_paired(second, out_position) or is_paired(second, in_position) {
-      settles_in_time(second, 2, out_position, in_position, pairs, lines)
+      settles_in_time(rounds.undisputed, :undisputed, out_position, in_position, pairs, lines)
+    } else if is_paired(rounds.undisputed, out_position)
+        or is_paired(rounds.undisputed, in_position) {
+      settles_in_time(rounds.undisputed, :undisputed, out_position, in_position, pairs, lines)
     } else {
-      settles_in_time(third, 3, out_position, in_position, pairs, lines)
+      settles_in_time(rounds.rest, :rest, out_position, in_position, pairs, lines)
     }
   }
 }
@@ -84,8 +92,8 @@ proof fn rounds_give_first_choices(
 // A round settles two sides if it's theirs and has a pair as early, or if it takes one before
 // theirs.
 proof fn settles_in_time(
-  round: [Pair],
-  number: Int,
+  made: [Pair],
+  round: Round,
   out_position: Int,
   in_position: Int,
   pairs: [Pair],
@@ -94,17 +102,17 @@ proof fn settles_in_time(
   require lines.has(out_position),
     lines.has(in_position),
     are_matched(lines[out_position], lines[in_position])
-  require every pair in round {
+  require every pair in made {
     pairs.has(pair)
       and pair.is_match_in(lines)
-      and round_of(pair.out_position, pair.in_position, pairs, lines) <= number
+      and Int(round_of(pair.out_position, pair.in_position, pairs, lines)) <= Int(round)
   }
 
-  require number <= round_of(out_position, in_position, pairs, lines)
-  require if number == round_of(out_position, in_position, pairs, lines) {
-    has_one_as_early_as(round, out_position, in_position)
+  require Int(round) <= Int(round_of(out_position, in_position, pairs, lines))
+  require if round == round_of(out_position, in_position, pairs, lines) {
+    has_one_as_early_as(made, out_position, in_position)
   } else {
-    is_paired(round, out_position) or is_paired(round, in_position)
+    is_paired(made, out_position) or is_paired(made, in_position)
   }
 
   claim any pair in pairs { pair.settles(out_position, in_position, pairs, lines) }
