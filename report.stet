@@ -9,7 +9,7 @@ import ./order { distinct }
 import ./totals { FunctionRollup, Rollup, Totals, roll_up_funds }
 import ./transfers {
   Pair, Pairing, are_earliest_first, are_first_choices, are_listed_in_order, are_matched, eliminate,
-  is_paired, pair_up, share_no_line,
+  is_paired, order_alone_decides, pair_up, share_no_line,
 }
 
 pub type Report {
@@ -109,6 +109,13 @@ internal fn Report.of(take lines: Lines) -> Report {
       == maps.sum(lines, line => if line.item.fund == name { line.item.cents } else { 0 })
   } by {
     total_is_sum_over_map(lines, name, fund.totals)
+  }
+
+  // This is why the two claims on which transfers are paired agree.
+  prove if are_numbered(lines) and every _, line in lines { line.item.reference == "" } {
+    are_earliest_first(eliminated, lines)
+  } by {
+    order_alone_decides(eliminated, lines)
   }
 
   prove every _, fund in funds { fund.has_no_empty_heading() } by { headings_have_lines(fund) }

@@ -1,10 +1,15 @@
 // Runs one round of pairing, by keeping the free transfers in waiting in queues.
 part of transfers
 
+// A batch keeps sides with different references apart. A round that ignores references puts all of
+// its sides in one batch, so any name would do.
+const only_batch = ""
+
+// Pairs the sides at the positions that take part, by their order alone.
 fn pair_in_order(lines: Lines, takes_part: fn(Int) -> Bool) -> List<Pair> {
   claim is_round(result, lines, (sent, received) => takes_part(sent) and takes_part(received))
 
-  pair_within_batches(lines, (position, _) => if takes_part(position) { "" } else { none })
+  pair_within_batches(lines, (position, _) => if takes_part(position) { only_batch } else { none })
 }
 
 // The positions of free transfers in, earliest first, under their transfer and their batch.
@@ -13,20 +18,11 @@ type Queues = Map<(Transfer, Text), Deque<Int>>
 // Gives each transfer out, in order, the earliest matching transfer in of its batch that's still
 // free. `batch_of` names the batch of the line at a position, or gives none to leave it out.
 fn pair_within_batches(lines: Lines, batch_of: fn(Int, Line) -> Text?) -> List<Pair> {
-  claim every pair in result {
-    pair.is_match_in(lines)
-      and match_in_a_batch(pair.out_position, pair.in_position, lines, batch_of)
-  }
-
-  claim share_no_line(result)
-  claim every out_position, _ in lines {
-    every in_position, _ in lines {
-      if match_in_a_batch(out_position, in_position, lines, batch_of) {
-        (is_paired(result, out_position) or is_paired(result, in_position))
-          and if are_numbered(lines) { has_one_as_early_as(result, out_position, in_position) }
-      }
-    }
-  }
+  claim is_round(
+    result,
+    lines,
+    (sent, received) => match_in_a_batch(sent, received, lines, batch_of),
+  )
 
   var free = transfers_in(lines, batch_of), pairs = List<Pair>()
   for out_position, line in lines {

@@ -1,9 +1,10 @@
-// Shows that the three rounds of pairing, sorted together, follow the rule for the finished pairs.
+// Lemmas that connect the three rounds of pairing to the rules for the finished pairs.
 part of transfers
 
 // The pairs that each round made.
 spec data Rounds { by_reference: [Pair], undisputed: [Pair], rest: [Pair] }
 
+// The three rounds, sorted together, follow the rule.
 proof fn rounds_give_first_choices(
   pairs: [Pair],
   rounds: Rounds,
@@ -116,4 +117,12 @@ proof fn settles_in_time(
   }
 
   claim any pair in pairs { pair.settles(out_position, in_position, pairs, lines) }
+}
+
+// With no references, nothing is disputed and every match is in the same round.
+internal proof fn order_alone_decides(pairs: [Pair], lines: Lines) {
+  require every _, line in lines { line.item.reference == "" }
+  require share_no_line(pairs), every pair in pairs { pair.is_match_in(lines) }
+  require are_first_choices(pairs, lines), are_listed_in_order(pairs)
+  claim are_earliest_first(pairs, lines)
 }
