@@ -34,14 +34,11 @@ pub fn classify_items<E>(items: [LineItem], classify: readonly fn(Str) -> Class?
     every _, line in result { classify(line.item.account) == line.class }
   }
 
+  // Unknown codes are only reported if the classifier answered for every item.
   claim if fails UnknownAccounts { codes } {
-    codes.size > 0 and every code in codes {
-      classify(code) is none and items.any(item => item.account == code)
-    }
-  }
-
-  claim if fails UnknownAccounts { codes } {
-    codes == distinct(items.map(item => item.account).filter(code => classify(code) is none))
+    (every item in items { classify(item.account) returns _ })
+      and codes.size > 0
+      and codes == distinct(items.map(item => item.account).filter(code => classify(code) is none))
   }
 
   // Nothing is asked twice or after a failure, and each line has the answer for its code.

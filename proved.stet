@@ -6,7 +6,7 @@ import ./exceptions { Exception }
 import ./lines { Class, Line, LineItem, Lines, UnknownAccounts, are_lines_of, are_numbered }
 import ./order { distinct }
 import ./report { Figure, Report, figure_in, figure_is_sum, pairs_come_off, share_of, taken_by }
-import ./totals { FunctionRollup, Rollup, Totals }
+import ./totals { FunctionRollup, Rollup, Totals, parts_have_their_lines }
 import ./transfers {
   Pair, Transfer, are_first_choices, are_in_dispute, are_matched, is_disputed, is_paired,
   is_paired_by_reference, round_of, share_a_reference, share_an_entry, share_no_line,
@@ -73,6 +73,8 @@ pub proof fn references_leave_the_funds_alone(a: Report, b: Report) {
   }
 
   same_fund_names(a, b)
+  parts_have_their_lines(a.lines, line => line.item.fund, a.funds, fund => fund.lines)
+  parts_have_their_lines(b.lines, line => line.item.fund, b.funds, fund => fund.lines)
   prove every name, fund in a.funds {
     b.funds.has(name)
       and fund.totals == b.funds[name].totals

@@ -6,7 +6,7 @@ import maps
 import ./exceptions { Exception, follow_the_lines, list_all_transfers, list_exceptions }
 import ./lines { Line, Lines, are_numbered }
 import ./order { distinct }
-import ./totals { FunctionRollup, Rollup, Totals, roll_up_funds }
+import ./totals { FunctionRollup, Rollup, Totals, parts_have_their_lines, roll_up_funds }
 import ./transfers {
   Pair, Pairing, are_earliest_first, are_first_choices, are_listed_in_order, are_matched, eliminate,
   is_paired, order_alone_decides, pair_up, share_no_line,
@@ -21,23 +21,18 @@ pub type Report {
   // Every transfer that's still in the consolidated figures.
   pub readonly exceptions: List<Exception>,
 }
-  // A fund's total is exactly the sum of its line items, and so are its other figures.
-  claim every line in @lines.values() { @funds.has(line.item.fund) }
+  // A fund's total is exactly the sum of its line items.
   claim every name, fund in @funds {
     fund.totals.total
       == maps.sum(@lines, line => if line.item.fund == name { line.item.cents } else { 0 })
   }
-  claim every name, fund in @funds {
-    identical(fund.lines.values(), @lines.values().filter(line => line.item.fund == name))
-      and fund.adds_up(fund.lines.values())
-  }
 
-  // A fund keeps each of its lines under the same position as the report does.
+  // A fund has its own lines, in the report's order and positions, and every figure is their sum.
   claim every name, fund in @funds {
     identical(
       fund.lines.entry_list(),
       @lines.entry_list().filter(entry => entry.value.item.fund == name),
-    )
+    ) and fund.adds_up(fund.lines.values())
   }
 
   // Funds, functions and departments are in order of their first lines, and each has a line.
@@ -104,6 +99,7 @@ internal fn Report.of(take lines: Lines) -> Report {
   exceptions = list_exceptions(remaining)
   consolidated = Rollup.of(remaining)
 
+  proof parts_have_their_lines(lines, line => line.item.fund, funds, fund => fund.lines)
   prove every name, fund in funds {
     fund.totals.total
       == maps.sum(lines, line => if line.item.fund == name { line.item.cents } else { 0 })

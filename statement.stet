@@ -7,7 +7,7 @@ import ./lines { Line, Lines }
 import ./report {
   Figure, Report, figure_in, figure_is_sum, pairs_come_off, share_of, taken_by, unpaired_sum,
 }
-import ./totals { Rollup, Totals }
+import ./totals { Rollup, Totals, parts_have_their_lines }
 import ./transfers { Pair, is_paired, share_no_line }
 
 pub data Statement {

@@ -1,4 +1,6 @@
 // Adds up lines, as a whole and in groups.
+part proofs/totals_parts
+
 import maps
 
 import ./lines { Line, Lines }
@@ -46,6 +48,7 @@ pub fn Rollup.of(take lines: Lines) -> Rollup {
   claim result.has_headings_of(result.lines.values())
 
   groups = group_by(lines, line => line.class.function)
+  proof parts_have_their_lines(lines, line => line.class.function, groups, part => part)
   var functions = Map<Text, FunctionRollup>()
   for name, group in groups {
     invariant functions.keys() == groups.keys()[..groups.size - _rest.size()]
@@ -65,6 +68,7 @@ fn FunctionRollup.of(lines: Lines) -> FunctionRollup {
   claim result.has_headings_of(lines.values())
 
   groups = group_by(lines, line => line.class.department)
+  proof parts_have_their_lines(lines, line => line.class.department, groups, part => part)
   var departments = Map<Text, Totals>()
   for name, group in groups {
     invariant departments.keys() == groups.keys()[..groups.size - _rest.size()]
@@ -79,18 +83,14 @@ fn FunctionRollup.of(lines: Lines) -> FunctionRollup {
 }
 
 pub fn roll_up_funds(lines: Lines) -> Map<Text, Rollup> {
-  claim every line in lines.values() { result.has(line.item.fund) }
-  claim every name, fund in result {
-    identical(fund.lines.values(), lines.values().filter(line => line.item.fund == name))
-      and fund.adds_up(fund.lines.values())
-  }
-
   claim result.keys() == distinct(lines.values().map(line => line.item.fund))
   claim every name, fund in result {
     identical(
       fund.lines.entry_list(),
       lines.entry_list().filter(entry => entry.value.item.fund == name),
-    ) and fund.has_headings_of(fund.lines.values())
+    )
+      and fund.adds_up(fund.lines.values())
+      and fund.has_headings_of(fund.lines.values())
   }
 
   groups = group_by(lines, line => line.item.fund)
@@ -106,11 +106,6 @@ pub fn roll_up_funds(lines: Lines) -> Map<Text, Rollup> {
 
 // The groups are in order of their first lines.
 fn group_by(lines: Lines, name_of: fn(Line) -> Text) -> Map<Text, Lines> {
-  claim every line in lines.values() { result.has(name_of(line)) }
-  claim every name, group in result {
-    identical(group.values(), lines.values().filter(line => name_of(line) == name))
-  }
-
   claim result.keys() == distinct(lines.values().map(name_of))
   claim every name, group in result {
     identical(group.entry_list(), lines.entry_list().filter(entry => name_of(entry.value) == name))
@@ -118,11 +113,6 @@ fn group_by(lines: Lines, name_of: fn(Line) -> Text) -> Map<Text, Lines> {
 
   var groups = Map<Text, Lines>()
   for at in 0..lines.size {
-    invariant every line in lines.values()[..at] { groups.has(name_of(line)) }
-    invariant every name, group in groups {
-      identical(group.values(), lines.values()[..at].filter(line => name_of(line) == name))
-    }
-
     invariant groups.keys() == distinct(lines.values()[..at].map(name_of))
     invariant every name, group in groups {
       identical(

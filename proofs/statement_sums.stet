@@ -293,6 +293,7 @@ proof fn funds_add_up(report: Report, counts: fn(Text) -> Bool, figure: Figure) 
 
   lines = report.lines.values()
   funds = report.funds.entry_list()
+  parts_have_their_lines(report.lines, line => line.item.fund, report.funds, fund => fund.lines)
   prove every fund in funds {
     (if counts(fund.key) { figure_in(fund.value.totals, figure) } else { 0 })
       == lines.sum(line => if line.item.fund == fund.key {
