@@ -1,4 +1,6 @@
 // Lists the transfers that weren't eliminated, with both of their sides together.
+part proofs/exceptions_routes
+
 import ./lines { Line, Lines }
 import ./order { distinct }
 
@@ -14,68 +16,29 @@ pub fn Exception.problem(self) -> Problem {
   :amounts_differ
 }
 
-// Makes one exception for each sender and receiver, in order of their first lines. With several
-// lines on a side, only a person can tell which of them were meant to go together.
+// A transfer's sender and receiver.
+pub type Route = (Text, Text)
+
+// Makes one exception for each route, in order of their first lines. With several lines on a side,
+// only a person can tell which of them were meant to go together.
 pub fn list_exceptions(remaining: Lines) -> List<Exception> {
-  claim list_all_transfers(result, remaining)
-  claim follow_the_lines(result, remaining)
+  claim are_exceptions_of(result, remaining)
 
-  var routes = Map<(Text, Text), Exception>()
-  spec var count = 0
-  for position, line in remaining {
-    invariant count == remaining.size - _rest.size()
-    invariant every route, exception in routes {
-      route == (exception.from, exception.to) and exception.is_drawn_from(remaining)
-    }
+  var routes = Map<Route, Exception>()
+  for at in 0..remaining.size {
+    invariant are_gathered_from(routes, remaining.entry_list()[..at])
 
-    invariant every done, other in remaining {
-      if not _rest.has(done) {
-        match other.class.kind {
-          :revenue | :expense => true
-          :transfer_out(to) => routes.get((other.item.fund, to)) is some(exception)
-            and exception.transfers_out.has(done)
-          :transfer_in(from) => routes.get((from, other.item.fund)) is some(exception)
-            and exception.transfers_in.has(done)
-        }
-      }
-    }
-
-    invariant routes.keys() == routes_in(remaining.values()[..count])
-    invariant every _, exception in routes {
-      exception.has_its_sides_from(remaining.entry_list()[..count])
-    }
-
-    invariant every entry in remaining.entry_list()[..count] {
-      match entry.value.class.kind {
-        :revenue | :expense => true
-        :transfer_out(to) => routes.has((entry.value.item.fund, to))
-        :transfer_in(from) => routes.has((from, entry.value.item.fund))
-      }
-    }
-
-    invariant every _, exception in routes {
-      every later, _ in _rest {
-        not exception.transfers_out.has(later) and not exception.transfers_in.has(later)
-      }
-    }
-
-    spec seen = remaining.entry_list()[..count]
-    spec count += 1
-    prove identical(
-      remaining.entry_list()[..count],
-      seen + [MapEntry { key: position, value: line }],
-    )
+    proof line_can_be_added(routes, remaining, at)
+    position = remaining.key_at(at)
+    line = remaining.value_at(at)
+    fund = line.item.fund
     match line.class.kind {
       :revenue | :expense => {}
       :transfer_out(to) => {
-        from = line.item.fund
-        prove routes.has((from, to)) or blank(from, to).has_its_sides_from(seen)
-        routes.get_or_insert((from, to), blank(from, to)).transfers_out[position] = line
+        routes.get_or_insert((fund, to), blank(fund, to)).transfers_out[position] = line
       }
       :transfer_in(from) => {
-        to = line.item.fund
-        prove routes.has((from, to)) or blank(from, to).has_its_sides_from(seen)
-        routes.get_or_insert((from, to), blank(from, to)).transfers_in[position] = line
+        routes.get_or_insert((from, fund), blank(from, fund)).transfers_in[position] = line
       }
     }
   }
@@ -87,57 +50,58 @@ fn blank(from: Str, to: Str) -> Exception {
   Exception { from, to, transfers_out: Lines(), transfers_in: Lines() }
 }
 
-// Every transfer among the lines is listed, nothing else is, and the transfers from one fund to
-// another are all in the same exception.
-pub spec fn list_all_transfers(exceptions: [Exception], lines: Lines) -> Bool {
-  (every exception in exceptions { exception.is_drawn_from(lines) })
-    and (every position, line in lines {
-      line.class.kind is :revenue | :expense or any exception in exceptions {
-        exception.transfers_out.has(position) or exception.transfers_in.has(position)
-      }
-    })
-    and every i in 0..exceptions.size {
-      every j in 0..i {
-        exceptions[i].from != exceptions[j].from or exceptions[i].to != exceptions[j].to
-      }
+// What it means for exceptions to be right, given the lines that are left.
+
+// There's one exception for each route, in order of their first lines, with all of that route's
+// lines and no others.
+pub spec fn are_exceptions_of(exceptions: [Exception], lines: Lines) -> Bool {
+  exceptions.map(exception => (exception.from, exception.to)) == routes_in(lines.values())
+    and every exception in exceptions { exception.has_its_sides_from(lines.entry_list()) }
+}
+
+// Each side has the entries that belong on it, in their order.
+pub spec fn Exception.has_its_sides_from(self, entries: [MapEntry<Int, Line>]) -> Bool {
+  identical(@transfers_out.entry_list(), entries.filter(entry => @is_sent_by(entry.value)))
+    and identical(@transfers_in.entry_list(), entries.filter(entry => @is_received_by(entry.value)))
+}
+
+pub spec fn routes_in(lines: [Line]) -> [Route] { distinct(lines.filter_map(route_of)) }
+
+pub spec fn route_of(line: Line) -> Route? {
+  match line.class.kind {
+    :revenue | :expense => none
+    :transfer_out(to) => (line.item.fund, to)
+    :transfer_in(from) => (from, line.item.fund)
+  }
+}
+
+pub spec fn Exception.is_sent_by(self, line: Line) -> Bool {
+  line.class.kind is :transfer_out(_) and route_of(line) == (@from, @to)
+}
+
+pub spec fn Exception.is_received_by(self, line: Line) -> Bool {
+  line.class.kind is :transfer_in(_) and route_of(line) == (@from, @to)
+}
+
+// The harm that the list must never do: lose a transfer, make one up, or misname a problem.
+
+pub spec fn no_transfer_is_missing(exceptions: [Exception], lines: Lines) -> Bool {
+  every position, line in lines {
+    line.class.kind is :revenue | :expense or any exception in exceptions {
+      exception.transfers_out.has(position) or exception.transfers_in.has(position)
     }
+  }
 }
 
 // The exception isn't empty, and each of its lines is one of these, on the side where it belongs.
 pub spec fn Exception.is_drawn_from(self, lines: Lines) -> Bool {
   @transfers_out.size + @transfers_in.size > 0
     and (every position, line in @transfers_out {
-      lines.get(position) == line
-        and line.item.fund == @from
-        and line.class.kind is :transfer_out(to)
-        and to == @to
+      lines.get(position) == line and @is_sent_by(line)
     })
     and every position, line in @transfers_in {
-      lines.get(position) == line
-        and line.item.fund == @to
-        and line.class.kind is :transfer_in(from)
-        and from == @from
+      lines.get(position) == line and @is_received_by(line)
     }
-}
-
-// The exceptions are in order of their first lines, and each side's lines are in order too.
-pub spec fn follow_the_lines(exceptions: [Exception], lines: Lines) -> Bool {
-  exceptions.map(exception => (exception.from, exception.to)) == routes_in(lines.values())
-    and every exception in exceptions { exception.has_its_sides_from(lines.entry_list()) }
-}
-
-// Each sender and receiver that the lines' transfers have, in order of their first lines.
-pub spec fn routes_in(lines: [Line]) -> [(Text, Text)] {
-  distinct(lines.flat_map(line => match line.class.kind {
-    :revenue | :expense => []
-    :transfer_out(to) => [(line.item.fund, to)]
-    :transfer_in(from) => [(from, line.item.fund)]
-  }))
-}
-
-pub spec fn Exception.has_its_sides_from(self, entries: [MapEntry<Int, Line>]) -> Bool {
-  identical(@transfers_out.entry_list(), entries.filter(entry => @is_sent_by(entry.value)))
-    and identical(@transfers_in.entry_list(), entries.filter(entry => @is_received_by(entry.value)))
 }
 
 // Whoever acts on this problem won't look for a side that's there, or for a difference that isn't.
@@ -151,12 +115,4 @@ pub spec fn Exception.has_problem(self, problem: Problem, lines: Lines) -> Bool 
       every _, received in @transfers_in { sent.item.cents != received.item.cents }
     }
   }
-}
-
-pub spec fn Exception.is_sent_by(self, line: Line) -> Bool {
-  line.item.fund == @from and line.class.kind is :transfer_out(to) and to == @to
-}
-
-pub spec fn Exception.is_received_by(self, line: Line) -> Bool {
-  line.item.fund == @to and line.class.kind is :transfer_in(from) and from == @from
 }

@@ -3,7 +3,9 @@ part proofs/report_exceptions, proofs/report_headings, proofs/report_sums
 
 import maps
 
-import ./exceptions { Exception, follow_the_lines, list_all_transfers, list_exceptions }
+import ./exceptions {
+  Exception, are_exceptions_of, exceptions_match_the_lines, list_exceptions, no_transfer_is_missing,
+}
 import ./lines { Line, Lines, are_numbered }
 import ./order { distinct }
 import ./totals { FunctionRollup, Rollup, Totals, parts_have_their_lines, roll_up_funds }
@@ -75,12 +77,14 @@ pub type Report {
   claim every _, sent in @consolidated.lines {
     every _, received in @consolidated.lines { not are_matched(sent, received) }
   }
-  claim list_all_transfers(@exceptions, @consolidated.lines)
+  claim no_transfer_is_missing(@exceptions, @consolidated.lines)
 
-  // Exceptions are in order of their first lines, and each one's problem is true of what's left.
-  claim follow_the_lines(@exceptions, @consolidated.lines)
+  // The exceptions are exactly the transfers that are left. None is empty or made up, and each
+  // one's problem is true.
+  claim are_exceptions_of(@exceptions, @consolidated.lines)
   claim every exception in @exceptions {
-    exception.has_problem(exception.problem(), @consolidated.lines)
+    exception.is_drawn_from(@consolidated.lines)
+      and exception.has_problem(exception.problem(), @consolidated.lines)
   }
 
   // Consolidating never makes the town look richer or poorer.
@@ -118,6 +122,7 @@ internal fn Report.of(take lines: Lines) -> Report {
   proof headings_have_lines(consolidated)
   prove every _, fund in funds { fund.is_sum_of_its_parts() } by { parts_add_up(fund) }
   proof parts_add_up(consolidated)
+  proof exceptions_match_the_lines(exceptions, consolidated.lines)
   prove every exception in exceptions {
     exception.has_problem(exception.problem(), consolidated.lines)
   } by {
