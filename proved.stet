@@ -5,8 +5,8 @@ import ./budget_rollup { roll_up }
 import ./exceptions { Exception }
 import ./lines { Class, Line, LineItem, Lines, UnknownAccounts, are_lines_of, are_numbered }
 import ./order { distinct }
-import ./report { Figure, Report, figure_in, figure_is_sum, pairs_come_off, share_of, taken_by }
-import ./totals { FunctionRollup, Rollup, Totals, parts_have_their_lines }
+import ./report { Report, figure_is_sum, pairs_come_off, share_of, taken_by }
+import ./totals { Figure, FunctionRollup, Rollup, Totals, figure_in, parts_have_their_lines }
 import ./transfers {
   Pair, Transfer, are_first_choices, are_in_dispute, are_matched, is_disputed, is_paired,
   is_paired_by_reference, round_of, share_a_reference, share_an_entry, share_no_line,

@@ -8,7 +8,9 @@ import ./exceptions {
 }
 import ./lines { Line, Lines, are_numbered }
 import ./order { distinct }
-import ./totals { FunctionRollup, Rollup, Totals, parts_have_their_lines, roll_up_funds }
+import ./totals {
+  Figure, FunctionRollup, Rollup, Totals, figure_in, parts_have_their_lines, roll_up_funds,
+}
 import ./transfers {
   Pair, Pairing, are_earliest_first, are_first_choices, are_listed_in_order, are_matched, eliminate,
   is_paired, order_alone_decides, pair_up, share_no_line,

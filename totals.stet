@@ -1,4 +1,4 @@
-// Adds up lines, as a whole and in groups.
+// Adds up lines, as a whole and by fund, function and department.
 part proofs/totals_parts
 
 import maps
@@ -47,17 +47,17 @@ pub fn Rollup.of(take lines: Lines) -> Rollup {
   claim result.adds_up(result.lines.values())
   claim result.has_headings_of(result.lines.values())
 
-  groups = group_by(lines, line => line.class.function)
-  proof parts_have_their_lines(lines, line => line.class.function, groups, part => part)
+  parts = split_by(lines, line => line.class.function)
+  proof parts_have_their_lines(lines, line => line.class.function, parts, own_lines => own_lines)
   var functions = Map<Text, FunctionRollup>()
-  for name, group in groups {
-    invariant functions.keys() == groups.keys()[..groups.size - _rest.size()]
+  for name, own_lines in parts {
+    invariant functions.keys() == parts.keys()[..parts.size - _rest.size()]
     invariant every done, function in functions {
       function.adds_up(lines.values().filter(line => line.class.function == done))
         and function.has_headings_of(lines.values().filter(line => line.class.function == done))
     }
 
-    functions[name] = FunctionRollup.of(group)
+    functions[name] = FunctionRollup.of(own_lines)
   }
 
   Rollup { totals: Totals.of(lines), functions, lines }
@@ -67,16 +67,16 @@ fn FunctionRollup.of(lines: Lines) -> FunctionRollup {
   claim result.adds_up(lines.values())
   claim result.has_headings_of(lines.values())
 
-  groups = group_by(lines, line => line.class.department)
-  proof parts_have_their_lines(lines, line => line.class.department, groups, part => part)
+  parts = split_by(lines, line => line.class.department)
+  proof parts_have_their_lines(lines, line => line.class.department, parts, own_lines => own_lines)
   var departments = Map<Text, Totals>()
-  for name, group in groups {
-    invariant departments.keys() == groups.keys()[..groups.size - _rest.size()]
+  for name, own_lines in parts {
+    invariant departments.keys() == parts.keys()[..parts.size - _rest.size()]
     invariant every done, totals in departments {
       totals.adds_up(lines.values().filter(line => line.class.department == done))
     }
 
-    departments[name] = Totals.of(group)
+    departments[name] = Totals.of(own_lines)
   }
 
   FunctionRollup { totals: Totals.of(lines), departments }
@@ -93,43 +93,60 @@ pub fn roll_up_funds(lines: Lines) -> Map<Text, Rollup> {
       and fund.has_headings_of(fund.lines.values())
   }
 
-  groups = group_by(lines, line => line.item.fund)
+  parts = split_by(lines, line => line.item.fund)
   var funds = Map<Text, Rollup>()
-  for name, group in groups {
-    invariant funds.keys() == groups.keys()[..groups.size - _rest.size()]
+  for name, own_lines in parts {
+    invariant funds.keys() == parts.keys()[..parts.size - _rest.size()]
 
-    funds[name] = Rollup.of(group)
+    funds[name] = Rollup.of(own_lines)
   }
 
   funds
 }
 
-// The groups are in order of their first lines.
-fn group_by(lines: Lines, name_of: fn(Line) -> Text) -> Map<Text, Lines> {
+// Splits the lines into parts, such as funds or departments, in order of their first lines.
+fn split_by(lines: Lines, name_of: fn(Line) -> Text) -> Map<Text, Lines> {
   claim result.keys() == distinct(lines.values().map(name_of))
-  claim every name, group in result {
-    identical(group.entry_list(), lines.entry_list().filter(entry => name_of(entry.value) == name))
+  claim every name, own_lines in result {
+    identical(
+      own_lines.entry_list(),
+      lines.entry_list().filter(entry => name_of(entry.value) == name),
+    )
   }
 
-  var groups = Map<Text, Lines>()
+  var parts = Map<Text, Lines>()
   for at in 0..lines.size {
-    invariant groups.keys() == distinct(lines.values()[..at].map(name_of))
-    invariant every name, group in groups {
+    invariant parts.keys() == distinct(lines.values()[..at].map(name_of))
+    invariant every name, own_lines in parts {
       identical(
-        group.entry_list(),
+        own_lines.entry_list(),
         lines.entry_list()[..at].filter(entry => name_of(entry.value) == name),
       )
     }
 
-    invariant every _, group in groups {
-      every later in at..lines.size { not group.has(lines.key_at(later)) }
+    invariant every _, own_lines in parts {
+      every later in at..lines.size { not own_lines.has(lines.key_at(later)) }
     }
 
     line = lines.value_at(at)
-    groups.get_or_insert(name_of(line), Lines())[lines.key_at(at)] = line
+    parts.get_or_insert(name_of(line), Lines())[lines.key_at(at)] = line
   }
 
-  groups
+  parts
+}
+
+// Names a field of Totals, so that one claim can speak of all six.
+internal type Figure = total | revenue | expenses | transfers_in | transfers_out | net
+
+internal spec fn figure_in(totals: Totals, figure: Figure) -> Int {
+  match figure {
+    :total => totals.total
+    :revenue => totals.revenue
+    :expenses => totals.expenses
+    :transfers_in => totals.transfers_in
+    :transfers_out => totals.transfers_out
+    :net => totals.net
+  }
 }
 
 // What it means for figures to be right, given the lines that they should cover.

@@ -1,19 +1,6 @@
 // Lemmas that relate the consolidated figures to the funds', and each figure to its parts.
 part of report
 
-internal type Figure = total | revenue | expenses | transfers_in | transfers_out | net
-
-internal spec fn figure_in(totals: Totals, figure: Figure) -> Int {
-  match figure {
-    :total => totals.total
-    :revenue => totals.revenue
-    :expenses => totals.expenses
-    :transfers_in => totals.transfers_in
-    :transfers_out => totals.transfers_out
-    :net => totals.net
-  }
-}
-
 // What one line adds to a figure.
 internal spec fn share_of(line: Line, figure: Figure) -> Int {
   cents = line.item.cents
@@ -57,7 +44,7 @@ proof fn figure_consolidates(
   claim figure_in(consolidated.totals, figure)
     == funds.values().sum(fund => figure_in(fund.totals, figure)) - taken_by(pairs, figure)
 
-  groups_add_up(lines.values(), line => line.item.fund, funds, fund => fund.totals, figure)
+  figure_adds_up(lines.values(), line => line.item.fund, funds, fund => fund.totals, figure)
   pairs_come_off(lines, pairs, figure)
   figure_is_sum(consolidated.totals, consolidated.lines.values(), figure)
 }
@@ -93,47 +80,47 @@ proof fn parts_add_up(rollup: Rollup) {
   }
 }
 
-proof fn totals_add_up<Group: Copy>(
+proof fn totals_add_up<Part: Copy>(
   whole: Totals,
   lines: [Line],
   name_of: fn(Line) -> Text,
-  groups: Map<Text, Group>,
-  totals_of: fn(Group) -> Totals,
+  parts: Map<Text, Part>,
+  totals_of: fn(Part) -> Totals,
 ) {
   require whole.adds_up(lines)
-  require every line in lines { groups.has(name_of(line)) }
-  require every name, group in groups {
-    totals_of(group).adds_up(lines.filter(line => name_of(line) == name))
+  require every line in lines { parts.has(name_of(line)) }
+  require every name, part in parts {
+    totals_of(part).adds_up(lines.filter(line => name_of(line) == name))
   }
 
-  claim whole.is_sum_of(groups.values().map(totals_of))
+  claim whole.is_sum_of(parts.values().map(totals_of))
 
-  parts = groups.values().map(totals_of)
+  part_totals = parts.values().map(totals_of)
   prove every figure: Figure {
-    figure_in(whole, figure) == parts.sum(part => figure_in(part, figure))
+    figure_in(whole, figure) == part_totals.sum(totals => figure_in(totals, figure))
   } by {
-    groups_add_up(lines, name_of, groups, totals_of, figure)
+    figure_adds_up(lines, name_of, parts, totals_of, figure)
     figure_is_sum(whole, lines, figure)
   }
 }
 
-// Each line is in exactly one group, which is a fund, a function or a department.
-proof fn groups_add_up<Group: Copy>(
+// Each line is in exactly one part, which is a fund, a function or a department.
+proof fn figure_adds_up<Part: Copy>(
   lines: [Line],
   name_of: fn(Line) -> Text,
-  groups: Map<Text, Group>,
-  totals_of: fn(Group) -> Totals,
+  parts: Map<Text, Part>,
+  totals_of: fn(Part) -> Totals,
   figure: Figure,
 ) {
-  require every line in lines { groups.has(name_of(line)) }
-  require every name, group in groups {
-    totals_of(group).adds_up(lines.filter(line => name_of(line) == name))
+  require every line in lines { parts.has(name_of(line)) }
+  require every name, part in parts {
+    totals_of(part).adds_up(lines.filter(line => name_of(line) == name))
   }
 
-  claim groups.values().sum(group => figure_in(totals_of(group), figure))
+  claim parts.values().sum(part => figure_in(totals_of(part), figure))
     == lines.sum(line => share_of(line, figure))
 
-  prove every entry in groups.entry_list() {
+  prove every entry in parts.entry_list() {
     figure_in(totals_of(entry.value), figure)
       == lines.sum(line => if name_of(line) == entry.key { share_of(line, figure) } else { 0 })
   } by {
@@ -141,15 +128,15 @@ proof fn groups_add_up<Group: Copy>(
   }
 
   prove every line in lines {
-    share_of(line, figure) == groups.entry_list()
+    share_of(line, figure) == parts.entry_list()
       .sum(entry => if name_of(line) == entry.key { share_of(line, figure) } else { 0 })
   } by {
-    key_counts_once(groups, name_of(line), share_of(line, figure))
+    key_counts_once(parts, name_of(line), share_of(line, figure))
   }
 
   sum_by_rows_or_columns(
     lines,
-    groups.entry_list(),
+    parts.entry_list(),
     (line, entry) => if name_of(line) == entry.key { share_of(line, figure) } else { 0 },
     line => share_of(line, figure),
     entry => figure_in(totals_of(entry.value), figure),
