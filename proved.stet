@@ -5,7 +5,7 @@ import ./budget_rollup { roll_up }
 import ./exceptions { Exception }
 import ./lines { Class, Line, LineItem, Lines, UnknownAccounts, are_lines_of, are_numbered }
 import ./order { distinct }
-import ./report { Report, figure_is_sum, pairs_come_off, share_of, taken_by }
+import ./report { Report, figure_is_sum, pairs_come_off, share_of, share_of_pair, unpaired_sum }
 import ./totals { Figure, FunctionRollup, Rollup, Totals, figure_in, parts_have_their_lines }
 import ./transfers {
   Pair, Transfer, are_first_choices, are_in_dispute, are_matched, is_disputed, is_paired,
@@ -97,8 +97,7 @@ pub proof fn references_leave_the_town_alone(a: Report, b: Report) {
   prove every figure: Figure {
     figure_in(a.consolidated.totals, figure) == figure_in(b.consolidated.totals, figure)
   } by {
-    town_figure_ignores_references(a, figure)
-    town_figure_ignores_references(b, figure)
+    same_town_figure(a, b, figure)
   }
 }
 

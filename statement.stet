@@ -4,7 +4,7 @@ part proofs/statement_sums
 import ./exceptions { Exception }
 import ./groups { Hierarchy, Place, amounts_come_up }
 import ./lines { Line, Lines }
-import ./report { Report, figure_is_sum, pairs_come_off, share_of, taken_by, unpaired_sum }
+import ./report { Report, figure_is_sum, pairs_come_off, share_of, share_of_pair, unpaired_sum }
 import ./totals { Figure, Rollup, Totals, figure_in, parts_have_their_lines }
 import ./transfers { Pair, is_paired, share_no_line }
 

@@ -14,11 +14,11 @@ internal spec fn share_of(line: Line, figure: Figure) -> Int {
   }
 }
 
-// What eliminating some pairs takes from a figure.
-internal spec fn taken_by(pairs: [Pair], figure: Figure) -> Int {
+// What a pair's two lines add to a figure, and so what eliminating it takes away.
+internal spec fn share_of_pair(pair: Pair, figure: Figure) -> Int {
   match figure {
-    :total => 2 * pairs.sum(pair => pair.transfer.cents)
-    :transfers_in | :transfers_out => pairs.sum(pair => pair.transfer.cents)
+    :total => 2 * pair.transfer.cents
+    :transfers_in | :transfers_out => pair.transfer.cents
     :revenue | :expenses | :net => 0
   }
 }
@@ -42,7 +42,8 @@ proof fn figure_consolidates(
   )
   require consolidated.totals.adds_up(consolidated.lines.values())
   claim figure_in(consolidated.totals, figure)
-    == funds.values().sum(fund => figure_in(fund.totals, figure)) - taken_by(pairs, figure)
+    == funds.values().sum(fund => figure_in(fund.totals, figure))
+      - pairs.sum(pair => share_of_pair(pair, figure))
 
   figure_adds_up(lines.values(), line => line.item.fund, funds, fund => fund.totals, figure)
   pairs_come_off(lines, pairs, figure)
@@ -147,7 +148,8 @@ proof fn figure_adds_up<Part: Copy>(
 internal proof fn pairs_come_off(lines: Lines, pairs: [Pair], figure: Figure) {
   require share_no_line(pairs), every pair in pairs { pair.is_match_in(lines) }
   claim unpaired_sum(lines, pairs, figure)
-    == lines.values().sum(line => share_of(line, figure)) - taken_by(pairs, figure)
+    == lines.values().sum(line => share_of(line, figure))
+      - pairs.sum(pair => share_of_pair(pair, figure))
 
   if pairs.last() is some(last) {
     earlier = pairs[..pairs.size - 1]

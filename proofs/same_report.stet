@@ -20,23 +20,7 @@ proof fn same_rollup(a: Rollup, b: Rollup) {
   claim identical(a, b)
 
   maps_go_by_entries()
-  prove every name, function in a.functions {
-    b.functions.has(name) and identical(function, b.functions[name])
-  } by {
-    same_function(
-      function,
-      b.functions[name],
-      a.lines.values().filter(line => line.class.function == name),
-    )
-  }
-}
-
-proof fn same_function(a: FunctionRollup, b: FunctionRollup, lines: [Line]) {
-  require a.adds_up(lines), a.has_headings_of(lines)
-  require b.adds_up(lines), b.has_headings_of(lines)
-  claim identical(a, b)
-
-  maps_go_by_entries()
+  same_figures(a, b)
 }
 
 proof fn same_map<V: Copy>(a: Map<Text, V>, b: Map<Text, V>) {

@@ -1,13 +1,38 @@
 // Lemmas that show that references choose which sides are paired, but not how many.
 part of proved
 
+proof fn same_town_figure(a: Report, b: Report, figure: Figure) {
+  require without_references(a.lines.values()) == without_references(b.lines.values())
+  require a.eliminated.sum(pair => pair.transfer.cents)
+    == b.eliminated.sum(pair => pair.transfer.cents)
+  claim figure_in(a.consolidated.totals, figure) == figure_in(b.consolidated.totals, figure)
+
+  town_figure_ignores_references(a, figure)
+  town_figure_ignores_references(b, figure)
+  prove identical(without_references(a.lines.values()), without_references(b.lines.values()))
+  prove without_references(a.lines.values()).sum(line => share_of(line, figure))
+    == without_references(b.lines.values()).sum(line => share_of(line, figure))
+  prove a.eliminated.sum(pair => share_of_pair(pair, :total))
+    == 2 * a.eliminated.sum(pair => pair.transfer.cents)
+  prove b.eliminated.sum(pair => share_of_pair(pair, :total))
+    == 2 * b.eliminated.sum(pair => pair.transfer.cents)
+  prove a.eliminated.sum(pair => share_of_pair(pair, figure))
+      == b.eliminated.sum(pair => share_of_pair(pair, figure)) by {
+    cases figure
+  }
+}
+
 proof fn town_figure_ignores_references(report: Report, figure: Figure) {
   claim figure_in(report.consolidated.totals, figure)
     == without_references(report.lines.values()).sum(line => share_of(line, figure))
-      - taken_by(report.eliminated, figure)
+      - report.eliminated.sum(pair => share_of_pair(pair, figure))
 
   pairs_come_off(report.lines, report.eliminated, figure)
   figure_is_sum(report.consolidated.totals, report.consolidated.lines.values(), figure)
+  prove report.consolidated.lines.values().sum(line => share_of(line, figure))
+    == unpaired_sum(report.lines, report.eliminated, figure)
+  prove without_references(report.lines.values()).sum(line => share_of(line, figure))
+    == report.lines.values().sum(line => share_of(line, figure))
 }
 
 proof fn same_eliminated_cents(a: Report, b: Report) {

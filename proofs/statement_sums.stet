@@ -44,14 +44,6 @@ spec fn inside_sum(report: Report, hierarchy: Hierarchy, at: Place, figure: Figu
   })
 }
 
-spec fn share_of_pair(pair: Pair, figure: Figure) -> Int {
-  match figure {
-    :total => 2 * pair.transfer.cents
-    :transfers_in | :transfers_out => pair.transfer.cents
-    :revenue | :expenses | :net => 0
-  }
-}
-
 proof fn figure_ties_out(
   statement: Statement,
   report: Report,
@@ -201,16 +193,11 @@ proof fn eliminations_are_of_pairs(
     })
 
   sides_add_up(eliminations.pairs, report.lines)
-  taken_by_each(eliminations.pairs, figure)
   filter_sum(
     report.eliminated,
     pair => is_lowest_for(hierarchy, at, pair),
     pair => share_of_pair(pair, figure),
   )
-}
-
-proof fn taken_by_each(pairs: [Pair], figure: Figure) {
-  claim taken_by(pairs, figure) == pairs.sum(pair => share_of_pair(pair, figure))
 }
 
 proof fn figure_is_net_of_pairs(
@@ -256,7 +243,6 @@ proof fn inside_pairs_come_off(report: Report, hierarchy: Hierarchy, at: Place, 
   inside = pairs_inside(report, hierarchy, at)
   some_pairs_share_no_line(report.eliminated, pair => holds_both(hierarchy, at, pair))
   pairs_come_off(report.lines, inside, figure)
-  taken_by_each(inside, figure)
   filter_sum(
     report.eliminated,
     pair => holds_both(hierarchy, at, pair),
