@@ -1,7 +1,7 @@
 // Groups of funds, and how they nest under the town.
 part proofs/groups_tree
 
-import graph { Graph }
+import graph { Components, Graph }
 
 import ./messages { quoted_list }
 import ./order { distinct }
@@ -66,7 +66,6 @@ pub type Hierarchy {
 
 // `funds` are those that have items, in order of their first ones.
 pub fn Hierarchy.of(groups: [Group], funds: [Text]) -> Hierarchy fails BadGroups {
-  spec names = groups.map(group => group.name)
   spec listed = groups.flat_map(group => group.funds)
 
   claim if succeeds { identical(result.groups, groups) }
@@ -75,6 +74,35 @@ pub fn Hierarchy.of(groups: [Group], funds: [Text]) -> Hierarchy fails BadGroups
   }
 
   claim if fails BadGroups(mistakes) { mistakes.are_in(groups, funds) }
+
+  outline = Outline.of(groups)
+  mistakes = outline.mistakes(groups, funds)
+  if mistakes != (BadGroups {}) { fail mistakes }
+
+  // No parent is missing, so only the groups that have none were put under the town.
+  prove every group in groups {
+    if group.parent is some(name) { outline.places.has(name) }
+  }
+
+  // A component's label is greater than that of any other that it can reach. With no cycle, each
+  // place is a component of its own, and a group's edge leads to its parent, so the parent's label
+  // is the lower. The graph package doesn't claim that, so Hierarchy's `where` checks it.
+  Outline { parents, homes, components, .. } = take outline
+  proof funds_have_one_group(groups)
+  Hierarchy { groups, parents, homes, ranks: components.labels }
+}
+
+// How some groups nest, as far as that can be told before they've been checked.
+type Outline {
+  places: Map<Text, Place>,  // The last group with each name.
+  homes: Map<Text, Place>,   // The last group that lists each fund.
+  parents: List<Place>,
+  tree: Graph,  // It has an edge from each group to its parent.
+  components: Components,
+}
+
+fn Outline.of(groups: [Group]) -> Outline {
+  claim result.is_of(groups)
 
   var places = Map<Text, Place>(), homes = Map<Text, Place>()
   for at, group in groups {
@@ -89,9 +117,6 @@ pub fn Hierarchy.of(groups: [Group], funds: [Text]) -> Hierarchy fails BadGroups
     for fund in group.funds { homes[fund] = at }
   }
 
-  prove every name: Text { places.has(name) == names.has(name) }
-  prove every fund: Text { homes.has(fund) == listed.has(fund) }
-
   // A group whose parent is missing goes under the town, so that cycles can still be looked for.
   town = groups.size
   parents: List<Place> = groups.map(group => {
@@ -103,24 +128,39 @@ pub fn Hierarchy.of(groups: [Group], funds: [Text]) -> Hierarchy fails BadGroups
   })
 
   components = tree.strongly_connected_components()
+  Outline { places, homes, parents, tree, components }
+}
+
+// Every list is empty if the groups are good.
+fn Outline.mistakes(self, groups: [Group], funds: [Text]) -> BadGroups {
+  proved require @is_of(groups)
+  claim result.are_listed_in_full(groups, funds)
+  claim result.shared_names.is_empty() == groups.all_distinct(group => group.name)
+  claim result.repeated_funds.is_empty()
+    == groups.flat_map(group => group.funds).all_distinct(fund => fund)
+
+  prove every name: Text {
+    @places.has(name) == groups.map(group => group.name).has(name)
+  }
+
+  prove every fund: Text {
+    @homes.has(fund) == groups.flat_map(group => group.funds).has(fund)
+  }
+
   shared_names = repeated(groups.map(group => group.name))
-  mistakes = BadGroups {
+  BadGroups {
     shared_names,
     missing_parents: tally(groups.filter_map(group => group.parent))
       .keys()
-      .filter(name => not places.has(name)),
+      .filter(name => not @places.has(name)),
     own_ancestors: if shared_names.is_empty() {
-      places.filter((_, at) => tree.is_on_cycle(components, at)).keys()
+      @places.filter((_, at) => @tree.is_on_cycle(@components, at)).keys()
     } else {
       []
     },
     repeated_funds: repeated(groups.flat_map(group => group.funds)),
-    ungrouped_funds: funds.filter(fund => not homes.has(fund)),
+    ungrouped_funds: funds.filter(fund => not @homes.has(fund)),
   }
-
-  if mistakes != (BadGroups {}) { fail mistakes }
-  proof funds_have_one_group(groups)
-  Hierarchy { groups, parents, homes, ranks: components.labels }
 }
 
 pub fn Hierarchy.town(self) -> Place { @groups.size }
@@ -229,14 +269,16 @@ fn tally(names: [Text]) -> Map<Text, Int> {
   counts
 }
 
-// There's a mistake, and each kind is listed in full. This leaves out `own_ancestors`, which the
-// graph package finds.
 internal spec fn BadGroups.are_in(self, groups: [Group], funds: [Text]) -> Bool {
+  self != (BadGroups {}) and @are_listed_in_full(groups, funds)
+}
+
+// This leaves out `own_ancestors`, which the graph package finds.
+internal spec fn BadGroups.are_listed_in_full(self, groups: [Group], funds: [Text]) -> Bool {
   names = groups.map(group => group.name)
   parents = groups.filter_map(group => group.parent)
   listed = groups.flat_map(group => group.funds)
-  self != (BadGroups {})
-    and @shared_names == repeats_in(names)
+  @shared_names == repeats_in(names)
     and @missing_parents == distinct(parents).filter(name => not names.has(name))
     and @repeated_funds == repeats_in(listed)
     and @ungrouped_funds == funds.filter(fund => not listed.has(fund))

@@ -1,6 +1,23 @@
 // Lemmas about a hierarchy of groups.
 part of groups
 
+// What `Outline.of` establishes, for finding the mistakes and for building the tree.
+spec fn Outline.is_of(self, groups: [Group]) -> Bool {
+  (every name, at in @places { 0 <= at < groups.size and groups[at].name == name })
+    and (every fund, at in @homes { 0 <= at < groups.size and groups[at].funds.has(fund) })
+    and (every group in groups {
+      @places.has(group.name) and every fund in group.funds { @homes.has(fund) }
+    })
+    and @parents.size == groups.size
+    and every at, group in groups {
+      if group.parent is some(name) and @places.get(name) is some(parent) {
+        @parents[at] == parent
+      } else {
+        @parents[at] == groups.size
+      }
+    }
+}
+
 proof fn funds_have_one_group(groups: [Group]) {
   require groups.flat_map(group => group.funds).all_distinct(fund => fund)
   claim every i in 0..groups.size {
