@@ -106,7 +106,6 @@ fn Outline.of(groups: [Group]) -> Outline {
 
   var places = Map<Text, Place>(), homes = Map<Text, Place>()
   for at, group in groups {
-    invariant every name, place in places { 0 <= place < at and groups[place].name == name }
     invariant every done in groups[..at] {
       every fund in done.funds { homes.has(fund) }
     }

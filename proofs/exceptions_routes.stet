@@ -53,9 +53,7 @@ internal proof fn exceptions_match_the_lines(exceptions: [Exception], lines: Lin
   claim no_transfer_is_missing(exceptions, lines)
   claim every exception in exceptions { exception.is_drawn_from(lines) }
 
-  routes_are_those_of_lines(lines.values())
   prove every exception in exceptions { exception.is_drawn_from(lines) } by {
-    prove routes_in(lines.values()).has((exception.from, exception.to))
     sides_are_drawn_from(exception, lines)
   }
 
@@ -63,16 +61,6 @@ internal proof fn exceptions_match_the_lines(exceptions: [Exception], lines: Lin
     if route_of(line) is some(route) {
       any exception in exceptions { (exception.from, exception.to) == route }
     }
-  }
-
-  prove every exception in exceptions {
-    every position, line in lines {
-      if route_of(line) == (exception.from, exception.to) {
-        exception.transfers_out.has(position) or exception.transfers_in.has(position)
-      }
-    }
-  } by {
-    sides_are_drawn_from(exception, lines)
   }
 }
 
@@ -91,7 +79,4 @@ proof fn sides_are_drawn_from(exception: Exception, lines: Lines) {
       exception.transfers_out.has(position) or exception.transfers_in.has(position)
     }
   }
-
-  filter_is(lines.entry_list(), entry => exception.is_sent_by(entry.value))
-  filter_is(lines.entry_list(), entry => exception.is_received_by(entry.value))
 }

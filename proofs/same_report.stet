@@ -58,10 +58,10 @@ proof fn same_disputes(a: [Pair], b: [Pair], lines: Lines) {
     is_in_both(pair, a, b, lines)
   }
 
-  // The same argument works the other way round.
   prove every pair in b {
     if share_a_reference(pair.out_position, pair.in_position, lines) { a.has(pair) }
   } by {
+    // The same argument works the other way round.
     is_in_both(pair, b, a, lines)
   }
 }

@@ -193,11 +193,6 @@ proof fn eliminations_are_of_pairs(
     })
 
   sides_add_up(eliminations.pairs, report.lines)
-  filter_sum(
-    report.eliminated,
-    pair => is_lowest_for(hierarchy, at, pair),
-    pair => share_of_pair(pair, figure),
-  )
 }
 
 proof fn figure_is_net_of_pairs(

@@ -22,11 +22,6 @@ internal proof fn parts_have_their_lines<Part: Copy>(
     identical(lines_in(part).values(), lines.values().filter(line => name_of(line) == name))
   }
 
-  prove every line in lines.values() { parts.has(name_of(line)) } by {
-    prove lines.values().map(name_of).has(name_of(line))
-    prove parts.keys().has(name_of(line))
-  }
-
   prove every name, part in parts {
     identical(lines_in(part).values(), lines.values().filter(line => name_of(line) == name))
   } by {
@@ -37,17 +32,4 @@ internal proof fn parts_have_their_lines<Part: Copy>(
 proof fn values_follow_entries(kept: Lines, lines: Lines, keeps: fn(Line) -> Bool) {
   require identical(kept.entry_list(), lines.entry_list().filter(entry => keeps(entry.value)))
   claim identical(kept.values(), lines.values().filter(keeps))
-
-  filter_then_values(lines.entry_list(), keeps)
-  prove identical(kept.values(), kept.entry_list().map(entry => entry.value))
-  prove identical(lines.values(), lines.entry_list().map(entry => entry.value))
-}
-
-proof fn filter_then_values(entries: [MapEntry<Int, Line>], keeps: fn(Line) -> Bool) {
-  claim identical(
-    entries.filter(entry => keeps(entry.value)).map(entry => entry.value),
-    entries.map(entry => entry.value).filter(keeps),
-  )
-
-  if entries.size > 0 { filter_then_values(entries[..entries.size - 1], keeps) }
 }

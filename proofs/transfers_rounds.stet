@@ -80,6 +80,7 @@ proof fn rounds_give_first_choices(
     if is_paired(rounds.by_reference, out_position) or is_paired(rounds.by_reference, in_position) {
       settles_in_time(rounds.by_reference, :by_reference, out_position, in_position, pairs, lines)
     } else if not disputed.has(out_position) and not disputed.has(in_position) {
+      // Both sides were free and undisputed, so this round was theirs.
       settles_in_time(rounds.undisputed, :undisputed, out_position, in_position, pairs, lines)
     } else if is_paired(rounds.undisputed, out_position)
         or is_paired(rounds.undisputed, in_position) {
