@@ -1,15 +1,13 @@
 // Runs one round of pairing, by keeping the free transfers in waiting in queues.
 part of transfers
 
-// A batch keeps sides with different references apart. A round that ignores references puts all of
-// its sides in one batch, so any name would do.
-const only_batch = ""
-
 // Pairs the sides at the positions that take part, by their order alone.
 fn pair_in_order(lines: Lines, takes_part: fn(Int) -> Bool) -> List<Pair> {
   claim is_round(result, lines, (sent, received) => takes_part(sent) and takes_part(received))
 
-  pair_within_batches(lines, (position, _) => if takes_part(position) { only_batch } else { none })
+  // Batches keep different references apart. This round ignores references, so its sides all go in
+  // one batch. Any name would do, and a literal empty one needs no memory.
+  pair_within_batches(lines, (position, _) => if takes_part(position) { "" } else { none })
 }
 
 // The positions of free transfers in, earliest first, under their transfer and their batch.
